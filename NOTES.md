@@ -1,0 +1,22 @@
+# Notes
+
+## Open questions about the spec
+- **What counts as one exception?** Here it's an unbroken stretch of time in which the rule is wrong
+  and the real offset stays the same. So a moved change is one, and so is each skipped or extra
+  summer. One long exception can't cover several skipped summers, or a rule that was abolished
+  years ago would keep winning.
+- **Which rules take part?** A constant offset, or two offsets with a yearly switch each way. Each
+  switch has to match at least one supplied change exactly, so that no date is invented.
+- **Who states the range?** The table does, in whole UTC years, and it's taken to list every change
+  in them. The command line can narrow it.
+- **What is "a coming year"?** Any year after both the range and today, however far off. The report
+  gives the first date on which the rules differ, and the reader judges whether that's soon.
+
+## Rules that must always hold
+1. The rule and its exceptions give the table's offset at every second of the range.
+2. No exception covers a second at which the rule was already right.
+3. No rule that the command searches needs fewer exceptions than the one that it reports.
+4. The rule alone is right until the first disagreement that's reported, and wrong at it.
+5. If an equally good rule would set the clock differently in a coming year, the report says so.
+6. The rule that's printed, in words or as a TZ string, is the rule that was fitted.
+7. A table with a mistake in it is refused, and gets no report.
