@@ -1,0 +1,81 @@
+// Days and instants as plain numbers, counted from the start of 1970 in UTC.
+//
+// std's dates stop at the years 0 and 9999, and rules are followed a little past both. The calendar
+// repeats every 400 years, so other years are worked out from their twins in 2000 to 2399.
+import time
+
+pub type Instant = Int  // In seconds, leaving out leap seconds.
+pub type Day = Int
+
+pub const seconds_per_day = 86_400
+pub const years_per_cycle = 400
+const days_per_cycle = 146_097
+const base_year = 2000
+const base_day = 10_957  // The first day of base_year.
+
+pub data Date { year: Int, month: time.Month, day: time.Day }
+
+pub table Weekday | title: Str {
+  sunday          | "Sunday"
+  monday          | "Monday"
+  tuesday         | "Tuesday"
+  wednesday       | "Wednesday"
+  thursday        | "Thursday"
+  friday          | "Friday"
+  saturday        | "Saturday"
+}
+
+// Counts from 0 for Sunday. Day 0 was a Thursday.
+pub fn weekday_number(day: Day) -> Int { (day + 4).floor_mod(7) }
+
+pub fn weekday_of(day: Day) -> Weekday { Weekday.all[weekday_number(day)] }
+
+pub fn first_on_or_after(weekday: Weekday, day: Day) -> Day {
+  claim day <= result < day + 7 and weekday_number(result) == Int(weekday)
+
+  day + (Int(weekday) - weekday_number(day)).floor_mod(7)
+}
+
+pub fn first_of_month(year: Int, month: time.Month) -> Day {
+  cycles = (year - base_year).floor_div(years_per_cycle)
+  time.Date { year: twin_year(year), month, day: 1 }.day_number() + cycles * days_per_cycle
+}
+
+pub fn days_in_month(year: Int, month: time.Month) -> Int {
+  time.days_in_month(twin_year(year), month)
+}
+
+fn twin_year(year: Int) -> time.Year { base_year + year.floor_mod(years_per_cycle) }
+
+pub fn date_of(day: Day) -> Date {
+  cycles = (day - base_day).floor_div(days_per_cycle)
+  twin = time.Date.from_day_number(day - cycles * days_per_cycle)
+  Date { year: twin.year + cycles * years_per_cycle, month: twin.month, day: twin.day }
+}
+
+pub fn day_of(instant: Instant) -> Day { instant.floor_div(seconds_per_day) }
+
+pub fn year_of(instant: Instant) -> Int { date_of(day_of(instant)).year }
+
+pub fn start_of_year(year: Int) -> Instant { first_of_month(year, 1) * seconds_per_day }
+
+// Such as 2024-03-31.
+pub fn date_text(day: Day) -> Text {
+  date = date_of(day)
+  "{date.year.zero_pad(4)}-{date.month.zero_pad(2)}-{date.day.zero_pad(2)}"
+}
+
+// Such as 2024-03-31T01:00:00Z.
+pub fn instant_text(instant: Instant) -> Text {
+  "{date_text(day_of(instant))}T{full_clock_text(instant.floor_mod(seconds_per_day))}Z"
+}
+
+// Such as 02:00, or 02:00:30 where the seconds matter.
+pub fn clock_text(seconds: Size) -> Text {
+  full = full_clock_text(seconds)
+  full.trim_suffix(":00")
+}
+
+fn full_clock_text(seconds: Size) -> Text {
+  "{(seconds / 3600).zero_pad(2)}:{(seconds / 60 % 60).zero_pad(2)}:{(seconds % 60).zero_pad(2)}"
+}
