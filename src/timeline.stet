@@ -1,0 +1,167 @@
+// What offset a clock has at each instant, and where one clock differs from another.
+import ./calendar { Instant }
+import ./offset { Offset }
+
+// The instants from `from` up to, but not including, `until`.
+pub data Span { from: Instant, until: Instant } where from < until
+
+pub fn Span.has(self, instant: Instant) -> Bool { @from <= instant < @until }
+
+// The clock has this offset from `at` until the next change.
+pub data Change { at: Instant, offset: Offset }
+
+pub type Timeline { pub readonly initial: Offset, pub readonly changes: List<Change> }
+  claim in_order(@changes)
+
+spec fn in_order(changes: [Change]) -> Bool {
+  every later in 0..changes.size {
+    every earlier in 0..later { changes[earlier].at < changes[later].at }
+  }
+}
+
+// The meaning of a timeline: the latest change that has happened sets the offset.
+spec fn offset_after(initial: Offset, changes: [Change], instant: Int) -> Int {
+  last = changes.last() else return initial
+  if last.at <= instant {
+    last.offset
+  } else {
+    offset_after(initial, changes[..changes.size - 1], instant)
+  }
+}
+
+spec fn Timeline.shows(self, instant: Int) -> Int { offset_after(@initial, @changes, instant) }
+
+// No change is hidden by another, or takes effect a second early or late.
+pub proof fn shows_every_change(timeline: Timeline, index: Size) {
+  require index < timeline.changes.size
+
+  spec change = timeline.changes[index]
+  spec before = if index == 0 { timeline.initial } else { timeline.changes[index - 1].offset }
+  claim timeline.shows(change.at) == change.offset and timeline.shows(change.at - 1) == before
+}
+
+pub fn Timeline.new(initial: Offset) -> Timeline { Timeline { initial, changes: [] } }
+
+pub fn Timeline.push(edit self, change: Change) {
+  require if @changes.last() is some(last) { last.at < change.at }
+  claim @changes == old @changes + [change] and @initial == old @initial
+
+  @changes.push(change)
+}
+
+// A stretch of time with one offset.
+pub data Period { span: Span, offset: Offset }
+
+// Returns the period that begins at `from`, and lasts until the next change or until `limit`.
+pub fn Timeline.period_from(self, from: Instant, limit: Instant) -> Period {
+  require from < limit
+  claim result.span.from == from and result.span.until <= limit
+  claim every instant in from..result.span.until { @shows(instant) == result.offset }
+
+  past = @changes.partition_point(change => change.at <= from)
+  offset = if past == 0 { @initial } else { @changes[past - 1].offset }
+  until = if @changes.get(past) is some(next) { min(next.at, limit) } else { limit }
+  Period { span: Span { from, until }, offset }
+}
+
+pub fn Timeline.offset_at(self, instant: Instant) -> Offset {
+  claim result == @shows(instant)
+
+  @period_from(instant, instant + 1).offset
+}
+
+// At every second of the period, its offset is the actual one and isn't the predicted one.
+spec fn corrects(period: Period, predicted: Timeline, actual: Timeline) -> Bool {
+  every instant in period.span.from..period.span.until {
+    actual.shows(instant) == period.offset and predicted.shows(instant) != period.offset
+  }
+}
+
+spec fn covers(periods: [Period], instant: Int) -> Bool {
+  any period in periods { period.span.from <= instant < period.span.until }
+}
+
+// The periods are in order, and no two of them could be joined into one.
+spec fn are_separate(periods: [Period]) -> Bool {
+  every i in 1..periods.size {
+    periods[i - 1].span.until < periods[i].span.from
+      or (periods[i - 1].span.until == periods[i].span.from
+        and periods[i - 1].offset != periods[i].offset)
+  }
+}
+
+// Returns the periods of `span` in which `predicted` is wrong, each with the actual offset.
+pub fn exceptions(predicted: Timeline, actual: Timeline, span: Span) -> List<Period> {
+  // A clock that follows the exceptions where they apply, and else the prediction, is never wrong.
+  claim every period in result { corrects(period, predicted, actual) }
+  claim every instant in span.from..span.until {
+    covers(result, instant) or predicted.shows(instant) == actual.shows(instant)
+  }
+
+  // Nothing outside the span is counted, and nothing is counted twice.
+  claim every period in result {
+    span.from <= period.span.from and period.span.until <= span.until
+  }
+
+  claim are_separate(result)
+
+  var found = List<Period>(), now = span.from
+  while now < span.until {
+    invariant span.from <= now <= span.until and are_separate(found)
+    invariant every period in found { corrects(period, predicted, actual) }
+    invariant every period in found { span.from <= period.span.from and period.span.until <= now }
+    invariant every instant in span.from..now {
+      covers(found, instant) or predicted.shows(instant) == actual.shows(instant)
+    }
+
+    guess = predicted.period_from(now, span.until)
+    truth = actual.period_from(now, guess.span.until)
+    if guess.offset != truth.offset { add_or_extend(edit found, truth) }
+    now = truth.span.until
+  }
+
+  found
+}
+
+// A prediction can change from one wrong offset to another, and one exception covers both.
+fn add_or_extend(edit periods: List<Period>, next: Period) {
+  if periods.last() is some(last)
+      and last.span.until == next.span.from
+      and last.offset == next.offset {
+    span = Span { from: last.span.from, until: next.span.until }
+    periods[periods.size - 1] = Period { span, offset: next.offset }
+  } else {
+    periods.push(next)
+  }
+}
+
+pub data Disagreement { at: Instant, predicted: Offset, actual: Offset }
+
+pub fn first_disagreement(predicted: Timeline, actual: Timeline, span: Span) -> Disagreement? {
+  claim every instant in span.from..(result?.at else span.until) {
+    predicted.shows(instant) == actual.shows(instant)
+  }
+
+  claim if result is some(first) {
+    span.has(first.at)
+      and first.predicted == predicted.shows(first.at)
+      and first.actual == actual.shows(first.at)
+      and first.predicted != first.actual
+  }
+
+  var now = span.from
+  while now < span.until {
+    invariant span.from <= now <= span.until
+    invariant every instant in span.from..now { predicted.shows(instant) == actual.shows(instant) }
+
+    guess = predicted.period_from(now, span.until)
+    truth = actual.period_from(now, guess.span.until)
+    if guess.offset != truth.offset {
+      return Disagreement { at: now, predicted: guess.offset, actual: truth.offset }
+    }
+
+    now = truth.span.until
+  }
+
+  none
+}
