@@ -1,0 +1,118 @@
+// Reads the tables of clock changes, one for each region. README.md describes the format.
+import time
+import ./calendar { Instant }
+import ./offset { Offset, parse_offset }
+import ./timeline { Change, Span, Timeline }
+
+// Whole years in UTC, including both of these.
+pub data Years { first: time.Year, last: time.Year } where first <= last
+
+pub fn Years.span(self) -> Span {
+  Span { from: calendar.start_of_year(@first), until: calendar.start_of_year(@last + 1) }
+}
+
+pub data Region { name: Text, years: Years, timeline: Timeline }
+
+pub table Problem    | message: Str {
+  not_utf8           | "this isn't UTF-8 text"
+  expected_region    | "expected a region, such as \"region Europe/Berlin\""
+  expected_years     | "expected the first and last year, such as \"years 2020 2027\""
+  expected_offset    | "expected the offset as the first year begins, such as \"offset +01:00\""
+  expected_change    | "expected a time and the new offset, such as \"2024-03-31T01:00:00Z +02:00\""
+  unprintable_name   | "the region's name has a control character"
+  repeated_region    | "this region already has a table"
+  fraction_of_second | "a change has to be on a whole second"
+  outside_years      | "this change is outside the table's years, which are in UTC"
+  repeated_instant   | "another change is at the same instant"
+  same_offset        | "the clock already has this offset, so a change may be missing"
+}
+
+pub data Mistake { line_number: Int, problem: Problem }
+
+data Line { number: Int, text: Str }
+
+fn Line.mistake(self, problem: Problem) -> Mistake { Mistake { line_number: @number, problem } }
+
+// The lines that say something, and a blank one for the end of the input.
+fn meaningful_lines(input: [u8]) -> (List<Line>, Line) {
+  var lines = List<Line>(), number = 0
+  for bytes in input.split('\n') {
+    number += 1
+    text = bytes.utf8() else fail Mistake { line_number: number, problem: :not_utf8 }
+    (before_comment, _) = text.trim_prefix("\u{feff}").cut('#')
+    if not before_comment.is_blank() { lines.push(Line { number, text: before_comment.trim() }) }
+  }
+
+  (lines, Line { number, text: "" })
+}
+
+pub fn parse_regions(input: [u8]) -> List<Region> {
+  (lines, end) = meaningful_lines(input)
+  var regions = List<Region>(), names = Set<Text>(), at = 0
+  loop {
+    heading = lines.get(at) else end
+    name = parse_name(heading)
+    if names.has(name) { fail heading.mistake(:repeated_region) }
+    names.add(name)
+
+    years = parse_years(lines.get(at + 1) else end)
+    initial = parse_initial_offset(lines.get(at + 2) else end)
+    rest = lines[at + 3..]
+    rows = rest[..rest.find_where(line => line.text.starts_with("region")) else rest.size]
+    regions.push(Region { name, years, timeline: parse_changes(rows, initial, years.span()) })
+
+    at += 3 + rows.size
+    if at == lines.size { return regions }
+  }
+}
+
+fn parse_name(line: Line) -> Text {
+  words = line.text.words().list()
+  ["region", _, ..] = words else fail line.mistake(:expected_region)
+  name = words[1..].join(" ")
+  if name.chars.any(char => char.is_unsafe_to_print()) { fail line.mistake(:unprintable_name) }
+  name
+}
+
+fn parse_years(line: Line) -> Years {
+  if line.text.words().list() is ["years", first_text, last_text]
+      and parse_year(first_text) is some(first)
+      and parse_year(last_text) is some(last)
+      and first <= last {
+    return Years { first, last }
+  }
+
+  fail line.mistake(:expected_years)
+}
+
+fn parse_year(text: Str) -> time.Year? { time.Year.of(try text.parse_digits(10)) }
+
+fn parse_initial_offset(line: Line) -> Offset {
+  ["offset", text] = line.text.words().list() else fail line.mistake(:expected_offset)
+  parse_offset(text) else fail line.mistake(:expected_offset)
+}
+
+// The rows may be in any order, so that announced changes can be pasted above or below past ones.
+fn parse_changes(rows: [Line], initial: Offset, span: Span) -> Timeline {
+  var changes = rows.map(row => (row, parse_change(row)))
+  changes.sort_by(((_, change)) => change.at)
+
+  var timeline = Timeline(initial)
+  for (row, change) in changes {
+    previous = timeline.changes.last()
+    if not span.has(change.at) { fail row.mistake(:outside_years) }
+    if previous?.at == change.at { fail row.mistake(:repeated_instant) }
+    if (previous?.offset else initial) == change.offset { fail row.mistake(:same_offset) }
+    timeline.push(change)
+  }
+
+  timeline
+}
+
+fn parse_change(row: Line) -> Change {
+  [time_text, offset_text] = row.text.words().list() else fail row.mistake(:expected_change)
+  timestamp = time.Timestamp.parse(time_text) catch _ { fail row.mistake(:expected_change) }
+  (at, nanoseconds) = timestamp.to_parts()
+  if nanoseconds != 0 { fail row.mistake(:fraction_of_second) }
+  Change { at, offset: parse_offset(offset_text) else fail row.mistake(:expected_change) }
+}

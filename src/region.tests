@@ -1,0 +1,90 @@
+import ./offset { offset_text }
+
+const heading = "region Test\nyears 2024 2024\noffset +01:00\n"
+
+const two_tables = """
+  # Announced changes come first here.
+  region Central Europe
+  years 2024 2025
+  offset +01:00
+  2024-10-27T03:00:00+02:00  +01:00  # In local time.
+
+  2024-03-31T01:00:00Z       +02:00
+  region Japan
+  years 2024 2024
+  offset +09:00
+  """
+
+test "reads comments, local times, unsorted rows and several regions" {
+  [europe, japan] = parse_regions(each(two_tables, "\u{feff}" + two_tables.replace("\n", "\r\n")))
+    else panic("there are two tables")
+  expect europe.name == "Central Europe" and europe.years == Years { first: 2024, last: 2025 }
+  expect europe.timeline.initial == 3600
+  expect europe.timeline.changes
+    == [Change { at: 1_711_846_800, offset: 7200 }, Change { at: 1_729_990_800, offset: 3600 }]
+  expect japan.name == "Japan" and japan.timeline == Timeline(32_400)
+}
+
+fn expect_mistake(input: [u8], line_number: Int, problem: Problem) {
+  _ = parse_regions(input) catch found {
+    expect found == Mistake { line_number, problem }
+    return
+  }
+
+  panic("the input was accepted")
+}
+
+test "a mistake in the heading is refused, with its line" {
+  expect_mistake("", 1, :expected_region)
+  expect_mistake("# nothing\nregion", 2, :expected_region)
+  expect_mistake(concat(["\n", [0xff]]), 2, :not_utf8)
+  expect_mistake("region \u{1b}[2J", 1, :unprintable_name)
+  expect_mistake("region A", 1, :expected_years)
+  expect_mistake("region A\nyears 2025 2024", 2, :expected_years)
+  expect_mistake("region A\nyears 2025 10000", 2, :expected_years)
+  expect_mistake("region A\nyears 2024 2025\n", 3, :expected_offset)
+  expect_mistake("region A\nyears 2024 2025\noffset 1", 3, :expected_offset)
+  expect_mistake(heading + heading, 4, :repeated_region)
+}
+
+test "a mistake in a change is refused, with its line" {
+  expect_mistake(heading + "2024-03-31T01:00:00Z", 4, :expected_change)
+  expect_mistake(heading + "2024-03-31T01:00:00 +02:00", 4, :expected_change)
+  expect_mistake(heading + "2024-02-30T01:00:00Z +02:00", 4, :expected_change)
+  expect_mistake(heading + "2024-03-31T01:00:00Z +24:00", 4, :expected_change)
+  expect_mistake(heading + "2024-03-31T01:00:00.5Z +02:00", 4, :fraction_of_second)
+  expect_mistake(heading + "2025-01-01T00:00:00Z +02:00", 4, :outside_years)
+  expect_mistake(heading + "2024-01-01T00:00:00+01:00 +02:00", 4, :outside_years)
+  expect_mistake(heading + "2024-03-31T01:00:00Z +01:00", 4, :same_offset)
+  expect_mistake(
+    heading + "2024-03-31T01:00:00Z +02:00\n2024-03-31T02:00:00+01:00 +03:00",
+    5,
+    :repeated_instant,
+  )
+}
+
+type Wait = Int where 1 <= it <= 100_000_000
+
+test "a table reads back to the second" (first: time.Year, steps: List<(Wait, Offset)>) {
+  span = Years { first, last: 9999 }.span()
+  var timeline = Timeline(0)
+  var at = span.from - 1
+  var input = "region A\nyears {first} 9999\noffset +00:00\n"
+  for (wait, offset) in steps {
+    at += wait
+    if not span.has(at) or timeline.offset_at(at) == offset { continue }
+    timeline.push(Change { at, offset })
+    input.add("{calendar.instant_text(at)} {offset_text(offset)}\n")
+  }
+
+  expect parse_regions(input)[0].timeline == timeline
+}
+
+test "damaged input is read or refused, and never panics" (position: u16, new_byte: u8?) {
+  var input = copy two_tables.bytes
+  index = Int(position) % input.size
+  if new_byte is some(byte) { input[index] = byte } else { input.truncate(index) }
+  _ = parse_regions(input) catch mistake {
+    expect 1 <= mistake.line_number <= input.count(byte => byte == '\n') + 1
+  }
+}
