@@ -67,6 +67,16 @@ fn MonthDay.week_begun(self) -> Int? {
   if @day % 7 == 1 and @day < 29 { @day / 7 } else { none }
 }
 
+// Ranks a pattern by how often laws use its form, from 0 for the most usual.
+pub fn Pattern.oddness(self) -> Int {
+  match self {
+    :last(_, _) => 0
+    :on_or_after(_, date) if date.week_begun() is not none => 1
+    :fixed(_) => 2
+    :on_or_after(_, _) => 3
+  }
+}
+
 const ordinals: [Str; 4] = ["first", "second", "third", "fourth"]
 
 fn month_name(month: time.Month) -> Str { time.month_names[month - 1] }

@@ -58,3 +58,10 @@ pub fn Rule.timeline(self, span: Span) -> Timeline {
     :seasonal(seasons) => seasons.timeline(span)
   }
 }
+
+pub fn Rule.oddness(self) -> Int {
+  match self {
+    :constant(_) => 0
+    :seasonal(seasons) => 1 + seasons.begins.pattern.oddness() + seasons.ends.pattern.oddness()
+  }
+}

@@ -7,6 +7,8 @@ pub data Span { from: Instant, until: Instant } where from < until
 
 pub fn Span.has(self, instant: Instant) -> Bool { @from <= instant < @until }
 
+pub fn Span.seconds(self) -> Int { @until - @from }
+
 // The clock has this offset from `at` until the next change.
 pub data Change { at: Instant, offset: Offset }
 
@@ -68,6 +70,18 @@ pub fn Timeline.offset_at(self, instant: Instant) -> Offset {
   claim result == @shows(instant)
 
   @period_from(instant, instant + 1).offset
+}
+
+// Cuts `span` at each change.
+pub fn Timeline.periods(self, span: Span) -> List<Period> {
+  var periods = List<Period>(), now = span.from
+  while now < span.until {
+    period = @period_from(now, span.until)
+    periods.push(period)
+    now = period.span.until
+  }
+
+  periods
 }
 
 // At every second of the period, its offset is the actual one and isn't the predicted one.

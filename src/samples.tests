@@ -1,0 +1,21 @@
+// Real clock changes for tests, from the tz database.
+import tzdata
+import ./region { Region, Years }
+import ./timeline { Change, Timeline }
+
+pub fn real_region(name: Str, first: Int, last: Int) -> Region {
+  zone = tzdata.load(name) else panic("there's no such zone")
+  years = Years { first, last }
+  span = years.span()
+  var now = Moment.from_seconds(span.from), timeline = Timeline(zone.offset_at(now).seconds)
+  while zone.next_change(now) is some(next) and span.has(next.seconds()) {
+    offset = zone.offset_at(next).seconds
+    if offset != zone.offset_at(now).seconds {
+      timeline.push(Change { at: next.seconds(), offset })
+    }
+
+    now = next
+  }
+
+  Region { name, years, timeline }
+}
