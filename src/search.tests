@@ -1,5 +1,8 @@
 import ./calendar
+import ./model { PlainRule, plain_fit }
+import ./region { Region, Years }
 import ./samples { real_region }
+import ./timeline { Change }
 
 fn fit_real(name: Str, first: Int, last: Int) -> Fit {
   region = real_region(name, first, last)
@@ -52,4 +55,98 @@ test "of two rules that fit equally well, the more usual one wins" {
   found = fit_real("Europe/Berlin", 2024, 2024)
   expect found.summary()
     == "the last Sunday of March at 02:00 to the last Sunday of October at 03:00; 0 exceptions, 63 rivals"
+}
+
+fn Rule.plain(self) -> PlainRule {
+  match self {
+    :constant(offset) => PlainRule { winter: offset, summer: offset, switches: none }
+    :seasonal(seasons) => PlainRule {
+      winter: seasons.offsets.winter,
+      summer: seasons.offsets.summer,
+      switches: (seasons.begins, seasons.ends),
+    }
+  }
+}
+
+fn expect_same_as_model(region: Region) {
+  found = fit(region.timeline, region.years.span())
+  expected = plain_fit(region)
+  expect found.exceptions.size == expected.exception_count
+  expect found.rivals.size + 1 == expected.rules.size
+  expect Set.of((found.rivals + [found.rule]).map(rule => rule.plain())) == Set.of(expected.rules)
+}
+
+test "agrees with the model on untidy real tables" {
+  (name, first, last) = each(
+    ("Africa/Casablanca", 2010, 2019),
+    ("Africa/Cairo", 2005, 2015),
+    ("Asia/Tehran", 2010, 2024),
+    ("Europe/London", 1938, 1950),
+    ("Europe/Moscow", 1988, 2015),
+    ("Pacific/Apia", 2009, 2022),
+    ("America/Santiago", 2008, 2020),
+  )
+  expect_same_as_model(real_region(name, first, last))
+}
+
+// What a government does with one of its law's changes.
+type Deviation = on_time | skipped | a_second_late | a_week_early | to_a_third_offset
+
+// Days near New Year, near February 29, near each other, and far from all of those.
+table Anchor | month: Int | day: Int {
+  new_year   | 1          | 1
+  leap_day   | 2          | 24
+  spring     | 3          | 2
+  autumn     | 10         | 25
+  year_end   | 12         | 30
+}
+
+data Clause { anchor: Anchor, weekday: calendar.Weekday?, is_at_midnight: Bool }
+
+fn Clause.instant_in(self, year: Int) -> Int {
+  anchor = calendar.first_of_month(year, @anchor.month) + @anchor.day - 1
+  day = if @weekday is some(weekday) { calendar.first_on_or_after(weekday, anchor) } else { anchor }
+  day * calendar.seconds_per_day + if @is_at_midnight { -3600 } else { 79_200 }
+}
+
+type History = List<(Deviation, Deviation)> where it.size <= 6
+
+// The first `lawful` years keep to the law, and each later one takes its deviations from `history`.
+fn invented_region(begins: Clause, ends: Clause, lawful: Int, history: History) -> Region {
+  plan = List.filled(lawful, (Deviation.on_time, Deviation.on_time)) + history
+  years = Years { first: 2023, last: 2022 + plan.size }
+  var changes = List<Change>()
+  for i, (in_spring, in_autumn) in plan {
+    for (clause, deviation, offset) in [(begins, in_spring, 7200), (ends, in_autumn, 3600)] {
+      at = clause.instant_in(years.first + i)
+      changes.push(match deviation {
+        :on_time => Change { at, offset }
+        :skipped => continue
+        :a_second_late => Change { at: at + 1, offset }
+        :a_week_early => Change { at: at - 7 * calendar.seconds_per_day, offset }
+        :to_a_third_offset => Change { at, offset: 10_800 }
+      })
+    }
+  }
+
+  var timeline = Timeline(3600)
+  for change in changes.sorted_by(change => change.at) {
+    is_new =
+      timeline.changes.last()?.at != change.at and timeline.offset_at(change.at) != change.offset
+    if is_new and years.span().has(change.at) { timeline.push(change) }
+  }
+
+  Region { name: "Invented", years, timeline }
+}
+
+type LawfulYears = Int where 1 <= it <= 8
+
+test "agrees with the model on invented tables" (
+  begins: Clause,
+  ends: Clause,
+  lawful: LawfulYears,
+  history: History,
+) {
+  set_time_limit(120s)
+  expect_same_as_model(invented_region(begins, ends, lawful, history))
 }

@@ -1,0 +1,138 @@
+// A slow, plain version of the search, written from NOTES.md. It shares only types with the code.
+import time
+import ./calendar { Weekday }
+import ./pattern { MonthDay, Pattern, Switch }
+import ./region { Region }
+
+// A constant rule has the same offset in both seasons, and no switches.
+pub data PlainRule { winter: Int, summer: Int, switches: (Switch, Switch)? }
+
+pub data PlainFit { exception_count: Int, rules: List<PlainRule> }
+
+data Event { at: Int, offset: Int }
+
+fn date(year: Int, month: Int, day: Int) -> time.Date {
+  time.Date.of(year, month, day) else panic("there's no such date")
+}
+
+fn walk_to(weekday: Weekday, start: time.Date, step: Int) -> time.Date {
+  var day = start
+  while day.weekday() % 7 != Int(weekday) { day = day.plus_days(step) else panic("out of range") }
+  day
+}
+
+fn instant_of(switch: Switch, year: Int, offset_before: Int) -> Int {
+  day = match switch.pattern {
+    :fixed(on) => date(year, on.month, on.day)
+    :last(weekday, month) => walk_to(weekday, date(year, month, 1).with_day(31), -1)
+    :on_or_after(weekday, on) => walk_to(weekday, date(year, on.month, on.day), 1)
+  }
+
+  day.start_of_day().seconds() + switch.time - offset_before
+}
+
+fn all_patterns() -> List<Pattern> {
+  var patterns = List<Pattern>()
+  for day in date(2001, 1, 1).through(date(2001, 12, 31)) {
+    on = MonthDay { month: day.month, day: day.day }
+    is_last_week = day.month != 2 and day.with_day(31).day - day.day == 6
+    patterns.push(:fixed(on))
+    for weekday in Weekday.all {
+      if day.day == 1 { patterns.push(:last(weekday, day.month)) }
+      if not is_last_week { patterns.push(:on_or_after(weekday, on)) }
+    }
+  }
+
+  patterns
+}
+
+const every_pattern = all_patterns()
+
+fn switches_between(before: Int, after: Int, events: [Event]) -> Set<Switch> {
+  var found = Set<Switch>()
+  for i in 1..events.size {
+    if events[i - 1].offset != before or events[i].offset != after { continue }
+    local = Moment.from_seconds(events[i].at + before)
+    second = time.time_of_day(local).ms_since_midnight() / 1000
+    for pattern in every_pattern {
+      switch = Switch { pattern, time: second }
+      for year in time.date(local).year - 1..=time.date(local).year {
+        if instant_of(switch, year, before) == events[i].at { found.add(switch) }
+      }
+    }
+  }
+
+  found
+}
+
+fn PlainRule.events(self, first_year: Int, last_year: Int) -> List<Event> {
+  (begins, ends) = @switches else return [Event { at: Int.min_value(), offset: @winter }]
+  var events = List<Event>()
+  for year in first_year..=last_year {
+    forward = Event { at: instant_of(begins, year, @winter), offset: @summer }
+    back = Event { at: instant_of(ends, year, @summer), offset: @winter }
+    events.extend([forward, back].sorted_by(event => event.at))
+  }
+
+  events
+}
+
+fn PlainRule.takes_turns(self) -> Bool {
+  events = @events(1960, 2020)
+  for i in 1..events.size {
+    if events[i - 1].at >= events[i].at or events[i - 1].offset == events[i].offset { return false }
+  }
+
+  true
+}
+
+fn offset_at(events: [Event], instant: Int) -> Int {
+  events.last_where(event => event.at <= instant)?.offset else panic("the events begin too late")
+}
+
+// Looks at each instant at which either clock changes, and counts where an exception has to begin.
+fn count_exceptions(rule: [Event], truth: [Event], from: Int, until: Int) -> Int {
+  var count = 0, in_force: Int? = none
+  for instant in (rule + truth).map(event => event.at).filter(at => from <= at < until).sorted() {
+    wanted = offset_at(truth, instant)
+    needed: Int? = if offset_at(rule, instant) == wanted { none } else { wanted }
+    if needed is not none and needed != in_force { count += 1 }
+    in_force = needed
+  }
+
+  count
+}
+
+pub fn plain_fit(region: Region) -> PlainFit {
+  first = region.years.first
+  last = region.years.last
+  from = date(first, 1, 1).start_of_day().seconds()
+  until = date(last + 1, 1, 1).start_of_day().seconds()
+  var truth: List<Event> = [Event { at: from, offset: region.timeline.initial }]
+  for change in region.timeline.changes {
+    if change.at == from { truth.clear() }
+    truth.push(Event { at: change.at, offset: change.offset })
+  }
+
+  offsets = Set.of(truth.map(event => event.offset)).keys()
+  var rules = offsets.map(offset => PlainRule { winter: offset, summer: offset, switches: none })
+  for winter in offsets {
+    for summer in offsets.filter(offset => offset > winter) {
+      all_ends = switches_between(summer, winter, truth)
+      for begins in switches_between(winter, summer, truth) {
+        for ends in all_ends {
+          rules.push(PlainRule { winter, summer, switches: (begins, ends) })
+        }
+      }
+    }
+  }
+
+  counted = rules
+    .filter(rule => rule.takes_turns())
+    .map(rule => (rule, count_exceptions(rule.events(first - 2, last + 1), truth, from, until)))
+  fewest = counted.map(((_, count)) => count).min() else panic("there's always a constant rule")
+  PlainFit {
+    exception_count: fewest,
+    rules: counted.filter(((_, count)) => count == fewest).map(((rule, _)) => rule),
+  }
+}
