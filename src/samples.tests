@@ -1,5 +1,7 @@
 // Real clock changes for tests, from the tz database.
 import tzdata
+import ./calendar
+import ./offset { offset_text }
 import ./region { Region, Years }
 import ./timeline { Change, Timeline }
 
@@ -18,4 +20,14 @@ pub fn real_region(name: Str, first: Int, last: Int) -> Region {
   }
 
   Region { name, years, timeline }
+}
+
+pub fn real_table(name: Str, first: Int, last: Int) -> Text {
+  timeline = real_region(name, first, last).timeline
+  var text = "region {name}\nyears {first} {last}\noffset {offset_text(timeline.initial)}\n"
+  for change in timeline.changes {
+    text.add("{calendar.instant_text(change.at)} {offset_text(change.offset)}\n")
+  }
+
+  text
 }

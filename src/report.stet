@@ -1,0 +1,49 @@
+// Puts what was found about a region into words.
+import ./calendar { instant_text }
+import ./offset { offset_text }
+import ./region { Region }
+import ./rule { Rule }
+import ./search { fit }
+import ./timeline { Disagreement, Period, first_disagreement }
+
+pub fn report(region: Region) -> Text {
+  span = region.years.span()
+  best = fit(region.timeline, span)
+  first = first_disagreement(best.rule.timeline(span), region.timeline, span)
+
+  "{region.name}, {region.years.first} to {region.years.last}\n"
+    + "Rule: {rule_lines(best.rule, indent: "  ")}"
+    + exception_lines(best.exceptions)
+    + disagreement_line(first, region)
+}
+
+fn rule_lines(rule: Rule, indent: Str) -> Text {
+  match rule {
+    :constant(offset) => "{offset_text(offset)} all year\n"
+    :seasonal(seasons) => {
+      offsets = seasons.offsets
+      "{offset_text(offsets.winter)}, with summer time at {offset_text(offsets.summer)}\n"
+        + "{indent}from {seasons.begins.words()}\n"
+        + "{indent}until {seasons.ends.words()}{if seasons.spans_new_year { ", across New Year" } else { "" }}\n"
+    }
+  }
+}
+
+fn exception_lines(exceptions: [Period]) -> Text {
+  if exceptions.is_empty() { return "Exceptions: none\n" }
+  var lines = "Exceptions: {exceptions.size}\n"
+  for exception in exceptions {
+    from = instant_text(exception.span.from)
+    until = instant_text(exception.span.until)
+    lines.add("  use {offset_text(exception.offset)} from {from} until {until}\n")
+  }
+
+  lines
+}
+
+fn disagreement_line(disagreement: Disagreement?, region: Region) -> Text {
+  first = disagreement
+    else return "First disagreement: none through {region.years.last}, where the table ends\n"
+  "First disagreement: {instant_text(first.at)}, when the rule gives "
+    + "{offset_text(first.predicted)} and the table {offset_text(first.actual)}\n"
+}
