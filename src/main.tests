@@ -27,6 +27,7 @@ test "reports the rule, its exceptions and the first disagreement" with scenario
     Rule: -05:00, with summer time at -04:00
       from the second Sunday of March at 02:00
       until the first Sunday of November at 02:00
+    TZ string: <-05>5<-04>,M3.2.0,M11.1.0
     Exceptions: 2
       use -05:00 from 2006-03-12T07:00:00Z until 2006-04-02T07:00:00Z
       use -05:00 from 2006-10-29T06:00:00Z until 2006-11-05T06:00:00Z
@@ -39,6 +40,7 @@ test "reports on each region in turn" with scenarios {
   expected = """
     Japan, 2020 to 2030
     Rule: +09:00 all year
+    TZ string: <+09>-9
     Exceptions: none
     First disagreement: none through 2030, where the table ends
 
@@ -46,6 +48,7 @@ test "reports on each region in turn" with scenarios {
     Rule: +10:00, with summer time at +11:00
       from the first Sunday of October at 02:00
       until the first Sunday of April at 03:00, across New Year
+    TZ string: <+10>-10<+11>,M10.1.0,M4.1.0/3
     Exceptions: none
     First disagreement: none through 2025, where the table ends
     """

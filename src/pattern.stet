@@ -3,7 +3,7 @@ import time
 import ./calendar { Day, Instant, Weekday, seconds_per_day }
 import ./offset { Offset }
 
-const common_year = 2001
+pub const common_year = 2001
 
 // A date that every year has, so not February 29.
 pub data MonthDay { month: time.Month, day: time.Day }
@@ -14,7 +14,7 @@ pub type Pattern =
   | last(Weekday, time.Month)
   | on_or_after(Weekday, MonthDay)  // This can run into the next month, or the next year.
 
-fn MonthDay.day_in(self, year: Int) -> Day { calendar.first_of_month(year, @month) + @day - 1 }
+pub fn MonthDay.day_in(self, year: Int) -> Day { calendar.first_of_month(year, @month) + @day - 1 }
 
 fn last_day_of(year: Int, month: time.Month) -> Day {
   calendar.first_of_month(year, month) + calendar.days_in_month(year, month) - 1
@@ -45,7 +45,7 @@ pub fn patterns_on(day: Day) -> List<Pattern> {
   if last_day_of(date.year, date.month) < day + 7 { patterns.push(:last(weekday, date.month)) }
   for earlier in day - 6..=day {
     anchor = month_day_of(earlier) else continue
-    if not anchor.always_begins_last_week() { patterns.push(:on_or_after(weekday, anchor)) }
+    if anchor.days_into_last_week() != 0 { patterns.push(:on_or_after(weekday, anchor)) }
   }
 
   patterns
@@ -57,9 +57,10 @@ fn month_day_of(day: Day) -> MonthDay? {
   MonthDay { month: date.month, day: date.day }
 }
 
-// February's last week begins a day later in a leap year.
-fn MonthDay.always_begins_last_week(self) -> Bool {
-  @month != 2 and @day == time.days_in_month(common_year, @month) - 6
+// Returns none for an earlier date, and for February, whose last week moves in a leap year.
+pub fn MonthDay.days_into_last_week(self) -> Int? {
+  days = @day - (time.days_in_month(common_year, @month) - 6)
+  if @month != 2 and days >= 0 { days } else { none }
 }
 
 // Which of a month's first four weeks begins on this date, counting from 0.

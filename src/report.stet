@@ -1,6 +1,7 @@
 // Puts what was found about a region into words.
 import ./calendar { instant_text }
 import ./offset { offset_text }
+import ./posix
 import ./region { Region }
 import ./rule { Rule }
 import ./search { fit }
@@ -13,6 +14,7 @@ pub fn report(region: Region) -> Text {
 
   "{region.name}, {region.years.first} to {region.years.last}\n"
     + "Rule: {rule_lines(best.rule, indent: "  ")}"
+    + tz_line(best.rule)
     + exception_lines(best.exceptions)
     + disagreement_line(first, region)
 }
@@ -27,6 +29,13 @@ fn rule_lines(rule: Rule, indent: Str) -> Text {
         + "{indent}until {seasons.ends.words()}{if seasons.spans_new_year { ", across New Year" } else { "" }}\n"
     }
   }
+}
+
+fn tz_line(rule: Rule) -> Text {
+  tz = posix.tz_string(rule)
+    else return "TZ string: none, since C libraries mishandle a change so close to New Year\n"
+  caveat = if tz.needs_extension { " (needs hours past 24, as in RFC 8536)" } else { "" }
+  "TZ string: {tz.text}{caveat}\n"
 }
 
 fn exception_lines(exceptions: [Period]) -> Text {

@@ -4,6 +4,10 @@ import ./offset { Offset }
 import ./pattern { Switch }
 import ./timeline { Change, Span, Timeline }
 
+// These 28 years have every calendar that two years in a row can have.
+const first_sample_year = 2001
+const last_sample_year = 2028
+
 pub type Rule = constant(Offset) | seasonal(Seasons)
 
 // The two offsets of a seasonal rule. Summer is whichever season has the clock further ahead.
@@ -21,15 +25,25 @@ pub type Seasons {
 pub fn Seasons.of(offsets: Offsets, begins: Switch, ends: Switch) -> Seasons? {
   spans_new_year = ends.instant_in(2001, offsets.summer) < begins.instant_in(2001, offsets.winter)
   seasons = Seasons { offsets, begins, ends, spans_new_year }
-
-  // These 28 years have every calendar that two years in a row can have.
-  for year in 2001..2029 {
+  for year in first_sample_year..=last_sample_year {
     (first, second) = seasons.changes_in(year)
     (next, _) = seasons.changes_in(year + 1)
     if not (first.at < second.at < next.at) { return none }
   }
 
   seasons
+}
+
+// Returns true if each year's switches fall in that year, by UTC and by both of the local times.
+pub fn Seasons.keeps_within_each_year(self) -> Bool {
+  for year in first_sample_year..=last_sample_year {
+    (first, second) = @changes_in(year)
+    earliest = first.at + min(0, @offsets.winter)
+    latest = second.at + max(0, @offsets.summer)
+    if calendar.year_of(earliest) != year or calendar.year_of(latest) != year { return false }
+  }
+
+  true
 }
 
 fn Seasons.changes_in(self, year: Int) -> (Change, Change) {

@@ -1,0 +1,51 @@
+import zone
+import ./rule { Offsets }
+import ./samples { real_region }
+import ./search { fit }
+import ./timeline { Span }
+
+fn fitted(zone_name: Str, first: Int, last: Int) -> TzString? {
+  region = real_region(zone_name, first, last)
+  tz_string(fit(region.timeline, region.years.span()).rule)
+}
+
+fn plain(text: Str) -> TzString { TzString { text, needs_extension: false } }
+
+test "real rules get the dates that the tz database gives them" {
+  expect fitted("Asia/Kathmandu", 2000, 2025) == plain("<+0545>-5:45")
+  expect fitted("Europe/London", 1996, 2025) == plain("<+00>0<+01>,M3.5.0/1,M10.5.0")
+  expect fitted("Asia/Baghdad", 1992, 2007) == plain("<+03>-3<+04>,J91/3,J274/4")
+  expect fitted("Australia/Lord_Howe", 2008, 2025) == plain("<+1030>-10:30<+11>-11,M10.1.0,M4.1.0")
+  expect fitted("Africa/Cairo", 2023, 2050) == plain("<+02>-2<+03>,M4.5.5/0,M10.5.4/24")
+  expect fitted("Asia/Jerusalem", 2013, 2025)
+    == TzString { text: "<+02>-2<+03>,M3.4.4/26,M10.5.0", needs_extension: true }
+}
+
+test "a change at New Year has no TZ string" {
+  on_edge = each(
+    Switch { pattern: :fixed(MonthDay { month: 1, day: 1 }), time: 0 },
+    Switch { pattern: :fixed(MonthDay { month: 12, day: 31 }), time: 84_600 },
+    Switch { pattern: :on_or_after(:sunday, MonthDay { month: 12, day: 26 }), time: 43_200 },
+  )
+  in_june = Switch { pattern: :last(:sunday, 6), time: 0 }
+  seasons = Seasons.of(Offsets { winter: 3600, summer: 7200 }, on_edge, in_june)
+    else panic("the switches take turns")
+  expect tz_string(:seasonal(seasons)) is none
+}
+
+test "another reader of the TZ string finds the rule's changes" (
+  offsets: Offsets,
+  begins: Switch,
+  ends: Switch,
+) {
+  rule = Rule.seasonal(Seasons.of(offsets, begins, ends) else return)
+  tz = tz_string(rule) else return
+  reader = zone.parse_posix(tz.text) else panic("{tz.text} isn't a TZ string")
+  span = Span { from: calendar.start_of_year(2080), until: calendar.start_of_year(2120) }
+  for period in rule.timeline(span).periods(span) {
+    from = Moment.from_seconds(period.span.from)
+    next = reader.next_change(from) else panic("the changes never end")
+    expect reader.offset_at(from).seconds == period.offset
+    expect min(next.seconds(), span.until) == period.span.until
+  }
+}
