@@ -1,10 +1,11 @@
-// clockfit [FILE]
+// clockfit [OPTIONS] [FILE]
 //
 // Reads tables of clock changes, and prints a report on each region.
 import cli
 import io
 import system
-import ./region { parse_regions }
+import time
+import ./region { Region, Years, parse_regions }
 import ./report { report }
 
 // Fits a short yearly daylight saving rule to each region's clock changes.
@@ -15,15 +16,28 @@ import ./report { report }
 //   offset +01:00
 //   2024-03-31T01:00:00Z +02:00
 //   2024-10-27T01:00:00Z +01:00
-data Options { file: cli.FileOrDash? }
+data Options {
+  file: cli.FileOrDash?,
+  from: time.Year?,  // the first year to fit (default: the table's first)
+  to: time.Year?,    // the last year to fit (default: the table's last)
+} where (from else 0) <= (to else 9999), "--from is after --to"
 
-Options is cli.Cli { file as "FILE" }
+Options is cli.Cli { file as "FILE", from as "--from YEAR", to as "--to YEAR" }
 
 data Failure { exit_code: u8, message: Text }
 
 const bad_table: u8 = 1
 const bad_request: u8 = 2
 const lost_output: u8 = 3
+
+fn range_to_fit(region: Region, options: Options) -> Years {
+  years = region.years
+  years.narrowed(options.from, options.to) else {
+    message = "{region.name}: --from and --to have to be within the table's years, "
+      + "{years.first} to {years.last}"
+    fail Failure { exit_code: bad_request, message }
+  }
+}
 
 // Nothing is printed unless every region gets its report.
 fn run(options: Options) {
@@ -37,7 +51,7 @@ fn run(options: Options) {
     fail Failure { exit_code: bad_table, message }
   }
 
-  output = regions.map(region => report(region)).join("\n")
+  output = regions.map(region => report(region, range_to_fit(region, options))).join("\n")
   io.with_stdout(print => print(output)) catch e {
     fail Failure { exit_code: lost_output, message: "the report is incomplete: {e}" }
   }

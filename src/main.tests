@@ -55,6 +55,32 @@ test "reports on each region in turn" with scenarios {
   expect_report("", japan + real_table("Australia/Sydney", 2010, 2025), expected)
 }
 
+test "a narrower range is fitted alone, and later years show how long its rule lasts"
+    with scenarios {
+  expected = """
+    America/New_York, 1987 to 2004
+    Rule: -05:00, with summer time at -04:00
+      from the first Sunday of April at 02:00
+      until the last Sunday of October at 02:00
+    TZ string: <-05>5<-04>,M4.1.0,M10.5.0
+    Exceptions: none
+    First disagreement: 2007-03-11T07:00:00Z, when the rule gives -05:00 and the table -04:00
+    """
+  expect_report("--from 1987 --to 2004", real_table("America/New_York", 1970, 2025), expected)
+}
+
+test "a range that the table doesn't cover is refused" with scenarios {
+  message = "Japan: --from and --to have to be within the table's years, 2020 to 2030"
+  expect_refusal(each("--from 2019", "--from 2031", "--to 2019", "--to 2031"), japan, 2, message)
+}
+
+test "a backward range is refused" with scenarios {
+  with_tool(() => {
+    outcome = run_command("--from 2025 --to 2024 japan")
+    expect outcome.exit_code == 2 and outcome.stderr.contains("--from is after --to")
+  })
+}
+
 test "a mistake in one table stops every report" with scenarios {
   message = "line 4: expected a region, such as \"region Europe/Berlin\""
   expect_refusal("", japan + "region\n", 1, message)

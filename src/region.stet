@@ -11,6 +11,15 @@ pub fn Years.span(self) -> Span {
   Span { from: calendar.start_of_year(@first), until: calendar.start_of_year(@last + 1) }
 }
 
+// Returns none unless the years that are asked for are all among these.
+pub fn Years.narrowed(self, from: time.Year?, to: time.Year?) -> Years? {
+  claim if result is some(years) { @first <= years.first and years.last <= @last }
+
+  first = from else @first
+  last = to else @last
+  if @first <= first <= last <= @last { Years { first, last } } else { none }
+}
+
 pub data Region { name: Text, years: Years, timeline: Timeline }
 
 pub table Problem    | message: Str {

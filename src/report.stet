@@ -1,22 +1,28 @@
 // Puts what was found about a region into words.
-import ./calendar { instant_text }
+import ./calendar { Instant, instant_text }
 import ./offset { offset_text }
 import ./posix
-import ./region { Region }
+import ./region { Region, Years }
 import ./rule { Rule }
 import ./search { fit }
-import ./timeline { Disagreement, Period, first_disagreement }
+import ./timeline { Disagreement, Period, Span, first_disagreement }
 
-pub fn report(region: Region) -> Text {
-  span = region.years.span()
+// The rule is fitted to `range`, and then also tried on any later years that the table has.
+pub fn report(region: Region, range: Years) -> Text {
+  span = range.span()
   best = fit(region.timeline, span)
-  first = first_disagreement(best.rule.timeline(span), region.timeline, span)
+  first = first_disagreement_since(span.from, best.rule, region)
 
-  "{region.name}, {region.years.first} to {region.years.last}\n"
+  "{region.name}, {range.first} to {range.last}\n"
     + "Rule: {rule_lines(best.rule, indent: "  ")}"
     + tz_line(best.rule)
     + exception_lines(best.exceptions)
     + disagreement_line(first, region)
+}
+
+fn first_disagreement_since(from: Instant, rule: Rule, region: Region) -> Disagreement? {
+  span = Span { from, until: region.years.span().until }
+  first_disagreement(rule.timeline(span), region.timeline, span)
 }
 
 fn rule_lines(rule: Rule, indent: Str) -> Text {
