@@ -18,11 +18,14 @@ import ./report { report }
 //   2024-10-27T01:00:00Z +01:00
 data Options {
   file: cli.FileOrDash?,
-  from: time.Year?,  // the first year to fit (default: the table's first)
-  to: time.Year?,    // the last year to fit (default: the table's last)
+  from: time.Year?,   // the first year to fit (default: the table's first)
+  to: time.Year?,     // the last year to fit (default: the table's last)
+  today: time.Date?,  // the date to look ahead from (default: today, in UTC)
 } where (from else 0) <= (to else 9999), "--from is after --to"
 
-Options is cli.Cli { file as "FILE", from as "--from YEAR", to as "--to YEAR" }
+Options is cli.Cli {
+  file as "FILE", from as "--from YEAR", to as "--to YEAR", today as "--today DATE"
+}
 
 data Failure { exit_code: u8, message: Text }
 
@@ -51,7 +54,8 @@ fn run(options: Options) {
     fail Failure { exit_code: bad_table, message }
   }
 
-  output = regions.map(region => report(region, range_to_fit(region, options))).join("\n")
+  today = (options.today else time.date(Clock.now())).day_number()
+  output = regions.map(region => report(region, range_to_fit(region, options), today)).join("\n")
   io.with_stdout(print => print(output)) catch e {
     fail Failure { exit_code: lost_output, message: "the report is incomplete: {e}" }
   }

@@ -1,4 +1,5 @@
 // These tests run the real main on a simulated machine.
+import time
 import server/scenarios { CommandResult, run_command, start_command }
 import ./samples { real_table }
 
@@ -10,7 +11,8 @@ fn with_tool(scene: fn()) {
 
 fn expect_report(arguments: Str, input: Str, expected: Str) {
   with_tool(() => {
-    expect run_command(arguments, input: input) == CommandResult { stdout: "{expected}\n" }
+    expect run_command("--today 2025-01-01 {arguments}".trim(), input: input)
+      == CommandResult { stdout: "{expected}\n" }
   })
 }
 
@@ -32,6 +34,7 @@ test "reports the rule, its exceptions and the first disagreement" with scenario
       use -05:00 from 2006-03-12T07:00:00Z until 2006-04-02T07:00:00Z
       use -05:00 from 2006-10-29T06:00:00Z until 2006-11-05T06:00:00Z
     First disagreement: 2006-03-12T07:00:00Z, when the rule gives -04:00 and the table -05:00
+    Stays right from 2025-01-01: at least 365 days, to the end of the table
     """
   expect_report(each("", "-"), real_table("America/New_York", 2006, 2025), expected)
 }
@@ -43,6 +46,7 @@ test "reports on each region in turn" with scenarios {
     TZ string: <+09>-9
     Exceptions: none
     First disagreement: none through 2030, where the table ends
+    Stays right from 2025-01-01: at least 2,191 days, to the end of the table
 
     Australia/Sydney, 2010 to 2025
     Rule: +10:00, with summer time at +11:00
@@ -51,6 +55,7 @@ test "reports on each region in turn" with scenarios {
     TZ string: <+10>-10<+11>,M10.1.0,M4.1.0/3
     Exceptions: none
     First disagreement: none through 2025, where the table ends
+    Stays right from 2025-01-01: at least 365 days, to the end of the table
     """
   expect_report("", japan + real_table("Australia/Sydney", 2010, 2025), expected)
 }
@@ -65,6 +70,7 @@ test "a narrower range is fitted alone, and later years show how long its rule l
     TZ string: <-05>5<-04>,M4.1.0,M10.5.0
     Exceptions: none
     First disagreement: 2007-03-11T07:00:00Z, when the rule gives -05:00 and the table -04:00
+    Stays right from 2025-01-01: 67 days, until 2025-03-09T07:00:00Z
     """
   expect_report("--from 1987 --to 2004", real_table("America/New_York", 1970, 2025), expected)
 }
@@ -78,6 +84,13 @@ test "a backward range is refused" with scenarios {
   with_tool(() => {
     outcome = run_command("--from 2025 --to 2024 japan")
     expect outcome.exit_code == 2 and outcome.stderr.contains("--from is after --to")
+  })
+}
+
+test "looks ahead from the clock's date unless it's given one" with scenarios {
+  with_tool(() => {
+    output = run_command("", input: "region A\nyears 1900 9999\noffset +00:00").stdout
+    expect output.contains("Stays right from {time.date(Clock.now())}: at least")
   })
 }
 

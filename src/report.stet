@@ -1,5 +1,5 @@
 // Puts what was found about a region into words.
-import ./calendar { Instant, instant_text }
+import ./calendar { Day, Instant, date_text, instant_text, seconds_per_day }
 import ./offset { offset_text }
 import ./posix
 import ./region { Region, Years }
@@ -8,7 +8,7 @@ import ./search { fit }
 import ./timeline { Disagreement, Period, Span, first_disagreement }
 
 // The rule is fitted to `range`, and then also tried on any later years that the table has.
-pub fn report(region: Region, range: Years) -> Text {
+pub fn report(region: Region, range: Years, today: Day) -> Text {
   span = range.span()
   best = fit(region.timeline, span)
   first = first_disagreement_since(span.from, best.rule, region)
@@ -18,6 +18,8 @@ pub fn report(region: Region, range: Years) -> Text {
     + tz_line(best.rule)
     + exception_lines(best.exceptions)
     + disagreement_line(first, region)
+    + outlook_line(best.rule, region, max(today * seconds_per_day, span.from))
+    + staleness_warning(best.exceptions, range)
 }
 
 fn first_disagreement_since(from: Instant, rule: Rule, region: Region) -> Disagreement? {
@@ -61,4 +63,32 @@ fn disagreement_line(disagreement: Disagreement?, region: Region) -> Text {
     else return "First disagreement: none through {region.years.last}, where the table ends\n"
   "First disagreement: {instant_text(first.at)}, when the rule gives "
     + "{offset_text(first.predicted)} and the table {offset_text(first.actual)}\n"
+}
+
+// Says how long the rule stays right without its exceptions, from the midnight `from`.
+fn outlook_line(rule: Rule, region: Region, from: Instant) -> Text {
+  label = "Stays right from {date_text(calendar.day_of(from))}"
+  end = region.years.span().until
+  if from >= end {
+    return "{label}: unknown, since the table ends with {region.years.last}\n"
+  }
+
+  next = first_disagreement_since(from, rule, region)
+    else return "{label}: at least {duration_words(end - from)}, to the end of the table\n"
+  if next.at == from { return "{label}: no, the rule alone is already wrong\n" }
+  "{label}: {duration_words(next.at - from)}, until {instant_text(next.at)}\n"
+}
+
+// Rounds down, so as never to promise too much.
+fn duration_words(seconds: Int) -> Text {
+  if seconds < seconds_per_day { return "under a day" }
+  (seconds / seconds_per_day).with_noun("day", "days")
+}
+
+// The fewest exceptions can go to an old law that simply fills more of the range than the new one.
+fn staleness_warning(exceptions: [Period], range: Years) -> Text {
+  last = exceptions.last() else return ""
+  if last.span.until <= calendar.start_of_year(range.last) { return "" }
+  "Warning: the rule needs an exception in {range.last}, the last year fitted.\n"
+    + "  If the law has changed, use --from to leave out the years before that.\n"
 }
