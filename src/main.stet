@@ -21,6 +21,7 @@ data Options {
   from: time.Year?,   // the first year to fit (default: the table's first)
   to: time.Year?,     // the last year to fit (default: the table's last)
   today: time.Date?,  // the date to look ahead from (default: today, in UTC)
+  all_ties: Bool,     // list every equally good rule, and not just the first few
 } where (from else 0) <= (to else 9999), "--from is after --to"
 
 Options is cli.Cli {
@@ -55,7 +56,9 @@ fn run(options: Options) {
   }
 
   today = (options.today else time.date(Clock.now())).day_number()
-  output = regions.map(region => report(region, range_to_fit(region, options), today)).join("\n")
+  output = regions
+    .map(region => report(region, range_to_fit(region, options), today, options.all_ties))
+    .join("\n")
   io.with_stdout(print => print(output)) catch e {
     fail Failure { exit_code: lost_output, message: "the report is incomplete: {e}" }
   }

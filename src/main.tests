@@ -35,6 +35,7 @@ test "reports the rule, its exceptions and the first disagreement" with scenario
       use -05:00 from 2006-10-29T06:00:00Z until 2006-11-05T06:00:00Z
     First disagreement: 2006-03-12T07:00:00Z, when the rule gives -04:00 and the table -05:00
     Stays right from 2025-01-01: at least 365 days, to the end of the table
+    Equally good rules: none
     """
   expect_report(each("", "-"), real_table("America/New_York", 2006, 2025), expected)
 }
@@ -47,6 +48,7 @@ test "reports on each region in turn" with scenarios {
     Exceptions: none
     First disagreement: none through 2030, where the table ends
     Stays right from 2025-01-01: at least 2,191 days, to the end of the table
+    Equally good rules: none
 
     Australia/Sydney, 2010 to 2025
     Rule: +10:00, with summer time at +11:00
@@ -56,6 +58,7 @@ test "reports on each region in turn" with scenarios {
     Exceptions: none
     First disagreement: none through 2025, where the table ends
     Stays right from 2025-01-01: at least 365 days, to the end of the table
+    Equally good rules: none
     """
   expect_report("", japan + real_table("Australia/Sydney", 2010, 2025), expected)
 }
@@ -71,8 +74,43 @@ test "a narrower range is fitted alone, and later years show how long its rule l
     Exceptions: none
     First disagreement: 2007-03-11T07:00:00Z, when the rule gives -05:00 and the table -04:00
     Stays right from 2025-01-01: 67 days, until 2025-03-09T07:00:00Z
+    Equally good rules: none
     """
   expect_report("--from 1987 --to 2004", real_table("America/New_York", 1970, 2025), expected)
+}
+
+test "says when equally good rules would differ in a coming year" with scenarios {
+  // The changes were on March 26 to 28 and October 29 to 31, so five patterns fit each.
+  expected = """
+    Europe/Berlin, 2021 to 2023
+    Rule: +01:00, with summer time at +02:00
+      from the last Sunday of March at 02:00
+      until the last Sunday of October at 03:00
+    TZ string: <+01>-1<+02>,M3.5.0,M10.5.0/3
+    Exceptions: none
+    First disagreement: none through 2023, where the table ends
+    Stays right from 2025-01-01: unknown, since the table ends with 2023
+    Equally good rules: 24, and the choice first matters in 2025
+      differs at 2025-03-23T01:00:00Z: +01:00, with summer time at +02:00
+        from the fourth Sunday of March at 02:00
+        until the last Sunday of October at 03:00
+      differs at 2025-03-23T01:00:00Z: +01:00, with summer time at +02:00
+        from the first Sunday on or after March 23 at 02:00
+        until the last Sunday of October at 03:00
+      differs at 2025-03-23T01:00:00Z: +01:00, with summer time at +02:00
+        from the fourth Sunday of March at 02:00
+        until the first Sunday on or after October 26 at 03:00
+      and 21 more, which --all-ties lists
+    """
+  expect_report("", real_table("Europe/Berlin", 2021, 2023), expected)
+}
+
+test "--all-ties lists every equally good rule" with scenarios {
+  with_tool(() => {
+    output = run_command("--all-ties", input: real_table("Europe/Berlin", 2024, 2024)).stdout
+    expect output.contains("Equally good rules: 63,") and output.count("differs at") == 63
+    expect not output.contains("more")
+  })
 }
 
 test "a range that the table doesn't cover is refused" with scenarios {

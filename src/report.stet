@@ -5,20 +5,28 @@ import ./posix
 import ./region { Region, Years }
 import ./rule { Rule }
 import ./search { fit }
+import ./ties { Tie, ties }
 import ./timeline { Disagreement, Period, Span, first_disagreement }
 
+const usual_ties_listed = 3
+
 // The rule is fitted to `range`, and then also tried on any later years that the table has.
-pub fn report(region: Region, range: Years, today: Day) -> Text {
+pub fn report(region: Region, range: Years, today: Day, lists_all_ties: Bool = false) -> Text {
   span = range.span()
   best = fit(region.timeline, span)
   first = first_disagreement_since(span.from, best.rule, region)
+  now = today * seconds_per_day
+
+  // Within the range, the exceptions make every rule agree with the table.
+  tied = ties(best.rule, best.rivals, max(now, span.until))
 
   "{region.name}, {range.first} to {range.last}\n"
     + "Rule: {rule_lines(best.rule, indent: "  ")}"
     + tz_line(best.rule)
     + exception_lines(best.exceptions)
     + disagreement_line(first, region)
-    + outlook_line(best.rule, region, max(today * seconds_per_day, span.from))
+    + outlook_line(best.rule, region, max(now, span.from))
+    + tie_lines(tied, if lists_all_ties { tied.size } else { usual_ties_listed })
     + staleness_warning(best.exceptions, range)
 }
 
@@ -83,6 +91,23 @@ fn outlook_line(rule: Rule, region: Region, from: Instant) -> Text {
 fn duration_words(seconds: Int) -> Text {
   if seconds < seconds_per_day { return "under a day" }
   (seconds / seconds_per_day).with_noun("day", "days")
+}
+
+fn tie_lines(tied: [Tie], most_listed: Size) -> Text {
+  soonest = tied.first() else return "Equally good rules: none\n"
+  year = calendar.year_of(soonest.differs_at)
+  var lines = "Equally good rules: {tied.size}, and the choice first matters in {year}\n"
+  for tie in tied.first_items(most_listed) {
+    lines.add(
+      "  differs at {instant_text(tie.differs_at)}: {rule_lines(tie.rival, indent: "    ")}"
+    )
+  }
+
+  if tied.size > most_listed {
+    lines.add("  and {tied.size - most_listed} more, which --all-ties lists\n")
+  }
+
+  lines
 }
 
 // The fewest exceptions can go to an old law that simply fills more of the range than the new one.

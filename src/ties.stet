@@ -1,0 +1,24 @@
+// Works out when equally good rules stop agreeing.
+import ./calendar { Instant, years_per_cycle }
+import ./rule { Rule }
+import ./timeline { Span, first_disagreement }
+
+pub data Tie { rival: Rule, differs_at: Instant }
+
+// Returns each rival with the first instant, from `from` on, at which it would set the clock
+// differently from `best`. The soonest comes first.
+pub fn ties(best: Rule, rivals: [Rule], from: Instant) -> List<Tie> {
+  claim result.size == rivals.size
+
+  // The calendar repeats after this span, so rules that agree on it are the same rule.
+  span = Span { from, until: calendar.start_of_year(calendar.year_of(from) + years_per_cycle + 1) }
+  predicted = best.timeline(span)
+  var found = rivals.map(rival => {
+    first = first_disagreement(predicted, rival.timeline(span), span)
+      else panic("the search lists each rule under one name")
+    Tie { rival, differs_at: first.at }
+  })
+
+  found.sort_by(tie => tie.differs_at)
+  found
+}
