@@ -1,4 +1,5 @@
 // Finds the rule that needs the fewest exceptions.
+import ./bound { Bound }
 import ./offset { Offset }
 import ./pattern { Switch, switches_at }
 import ./rule { Offsets, Rule, Seasons }
@@ -16,13 +17,17 @@ pub fn fit(actual: Timeline, span: Span) -> Fit {
     leaders.consider(:constant(offset), actual, span)
   }
 
-  switches = matching_switches(periods)
-  for (winter, summer), begins in switches {
+  candidates = find_candidates(periods)
+  for (winter, summer), begins in candidates {
     if winter >= summer { continue }
-    ends = switches.get((summer, winter)) else continue
+    ends = candidates.get((summer, winter)) else continue
+    offsets = Offsets { winter, summer }
+    bound = Bound(periods, offsets)
     for begin in begins {
       for end in ends {
-        seasons = Seasons.of(Offsets { winter, summer }, begin, end) else continue
+        // The later ends match no more changes than this one, so they can't do better.
+        if bound.fewest_exceptions(begin.matches + end.matches) > leaders.fewest { break }
+        seasons = Seasons.of(offsets, begin.switch, end.switch) else continue
         leaders.consider(:seasonal(seasons), actual, span)
       }
     }
@@ -33,17 +38,27 @@ pub fn fit(actual: Timeline, span: Span) -> Fit {
   Fit { rule, exceptions: exceptions(rule.timeline(span), actual, span), rivals: rules }
 }
 
-// Returns each switch that matches a change, under the offsets before and after that change.
-fn matching_switches(periods: [Period]) -> Map<(Offset, Offset), Set<Switch>> {
-  var switches = Map<(Offset, Offset), Set<Switch>>()
+// A switch, and how many of the table's changes it matches exactly.
+data Candidate { switch: Switch, matches: Int }
+
+// Groups the candidates by the offsets before and after them, with the most matches first.
+fn find_candidates(periods: [Period]) -> Map<(Offset, Offset), List<Candidate>> {
+  var matches = Map<(Offset, Offset, Switch), Int>()
   for i in 1..periods.size {
     before = periods[i - 1].offset
     after = periods[i]
-    switches.get_or_insert((before, after.offset), Set())
-      .extend(switches_at(after.span.from, before))
+    for switch in switches_at(after.span.from, before) {
+      matches.increment((before, after.offset, switch))
+    }
   }
 
-  switches
+  var groups = Map<(Offset, Offset), List<Candidate>>()
+  for (before, after, switch), count in matches {
+    groups.get_or_insert((before, after), []).push(Candidate { switch, matches: count })
+  }
+
+  for _, edit group in groups { group.sort_by(candidate => -candidate.matches) }
+  groups
 }
 
 // A rule, and what breaks a tie between it and another.

@@ -150,3 +150,25 @@ test "agrees with the model on invented tables" (
   set_time_limit(120s)
   expect_same_as_model(invented_region(begins, ends, lawful, history))
 }
+
+test "the bound is never above a rule's real count" (
+  begins: Clause,
+  ends: Clause,
+  lawful: LawfulYears,
+  history: History,
+) {
+  set_time_limit(120s)
+  region = invented_region(begins, ends, lawful, history)
+  span = region.years.span()
+  periods = region.timeline.periods(span)
+  candidates = find_candidates(periods)
+  offsets = Offsets { winter: 3600, summer: 7200 }
+  bound = Bound(periods, offsets)
+  for begin in candidates.get((3600, 7200)) else return {
+    for end in candidates.get((7200, 3600)) else return {
+      rule = Rule.seasonal(Seasons.of(offsets, begin.switch, end.switch) else continue)
+      needed = exceptions(rule.timeline(span), region.timeline, span)
+      expect bound.fewest_exceptions(begin.matches + end.matches) <= needed.size
+    }
+  }
+}
