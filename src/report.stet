@@ -40,9 +40,10 @@ fn rule_lines(rule: Rule, indent: Str) -> Text {
     :constant(offset) => "{offset_text(offset)} all year\n"
     :seasonal(seasons) => {
       offsets = seasons.offsets
+      crossing = if seasons.spans_new_year { ", across New Year" } else { "" }
       "{offset_text(offsets.winter)}, with summer time at {offset_text(offsets.summer)}\n"
         + "{indent}from {seasons.begins.words()}\n"
-        + "{indent}until {seasons.ends.words()}{if seasons.spans_new_year { ", across New Year" } else { "" }}\n"
+        + "{indent}until {seasons.ends.words()}{crossing}\n"
     }
   }
 }

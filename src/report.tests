@@ -1,4 +1,5 @@
 import time
+import ./region { parse_regions }
 import ./samples { real_region }
 
 fn report_on(name: Str, first: Int, last: Int, today: Str) -> Text {
@@ -35,4 +36,23 @@ test "warns when an abolished rule still needs the fewest exceptions" {
   expect line_about("Warning", report_on("America/Mexico_City", 2002, 2025, "2025-01-01"))
     == "Warning: the rule needs an exception in 2025, the last year fitted."
   expect line_about("Warning", report_on("America/Mexico_City", 2022, 2025, "2025-01-01")) is none
+}
+
+test "says when a TZ string needs more than POSIX" {
+  expect line_about("TZ string", report_on("Asia/Jerusalem", 2013, 2025, "2025-01-01"))
+    == "TZ string: <+02>-2<+03>,M3.4.4/26,M10.5.0 (needs hours past 24, as in RFC 8536)"
+}
+
+test "fits changes at New Year, in the first and the last years that a table can have" {
+  first = each(0, 9998)
+  var input = "region Edge\nyears {first} {first + 1}\noffset -02:00\n"
+  for year in first..=first + 1 {
+    input.add("{year.zero_pad(4)}-01-01T00:00:00-02:00 -03:00\n")
+    input.add("{year.zero_pad(4)}-12-31T20:59:59-03:00 -02:00\n")
+  }
+
+  region = parse_regions(input)[0]
+  text = report(region, region.years, today: 0)
+  expect text.contains("from December 31 at 20:59:59\n  until January 1 at 00:00, across New Year")
+  expect text.contains("TZ string: none,") and text.contains("Exceptions: none")
 }
