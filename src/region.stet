@@ -13,7 +13,10 @@ pub fn Years.span(self) -> Span {
 
 // Returns none unless the years that are asked for are all among these.
 pub fn Years.narrowed(self, from: time.Year?, to: time.Year?) -> Years? {
-  claim if result is some(years) { @first <= years.first and years.last <= @last }
+  claim (result is not none) == (@first <= (from else @first) <= (to else @last) <= @last)
+  claim if result is some(years) {
+    years.first == (from else @first) and years.last == (to else @last)
+  }
 
   first = from else @first
   last = to else @last

@@ -9,6 +9,11 @@ pub data Tie { rival: Rule, differs_at: Instant }
 // differently from `best`. The soonest comes first.
 pub fn ties(best: Rule, rivals: [Rule], from: Instant) -> List<Tie> {
   claim result.size == rivals.size
+  claim every rival in rivals {
+    any tie in result { tie.rival == rival }
+  }
+
+  claim every tie in result { from <= result[0].differs_at <= tie.differs_at }
 
   // The calendar repeats after this span, so rules that agree on it are the same rule.
   span = Span { from, until: calendar.start_of_year(calendar.year_of(from) + years_per_cycle + 1) }
