@@ -20,3 +20,18 @@
 5. If an equally good rule would set the clock differently in a coming year, the report says so.
 6. The rule that's printed, in words or as a TZ string, is the rule that was fitted.
 7. A table with a mistake in it is refused, and gets no report.
+
+## Other rules
+- A rule's two switches have to take turns in every year, and neither can be on February 29.
+- Summer time is the offset that's further ahead, whatever the local law calls it.
+- Of equally good rules, the one whose last exception ends soonest is reported. Next comes the one
+  that's wrong for the fewest seconds, and then the one with the most usual patterns.
+- Years outside `--from` and `--to` never affect the choice, even to break a tie.
+- `--from` and `--to` have to be within every table's years, or no region gets a report.
+- The first disagreement is counted from the start of the range, so it may be in the past. "Stays
+  right" is counted from midnight UTC today, or from the start of the range if that's later.
+- The report warns if the rule needs an exception in the range's last year, since an old law can
+  win just by filling more of the range.
+- There's no TZ string for a rule whose switch can cross New Year, by UTC or by local time.
+- A table is refused for a repeated region, two changes at one instant, a change outside its years,
+  a fraction of a second, or a change that leaves the offset as it was.
