@@ -38,6 +38,41 @@ test "warns when an abolished rule still needs the fewest exceptions" {
   expect line_about("Warning", report_on("America/Mexico_City", 2022, 2025, "2025-01-01")) is none
 }
 
+test "warns of an exception that runs into the last year, even by a second" {
+  (until, warns) = each(
+    ("2024-12-31T23:59:59Z", false),
+    ("2025-01-01T00:00:00Z", false),
+    ("2025-01-01T00:00:01Z", true),
+    ("2025-06-01T00:00:00Z", true),
+  )
+  region = parse_regions(
+    "region A\nyears 2020 2025\noffset +01:00\n2021-06-01T00:00:00Z +02:00\n"
+      + "2022-06-01T00:00:00Z +03:00\n{until} +01:00"
+  )[0]
+  text = report(region, region.years, today: 0)
+  expect text.contains("Rule: +01:00 all year") and text.contains("until {until}")
+  expect text.contains("Warning: the rule needs an exception in 2025") == warns
+}
+
+test "equally good rules are compared after both the range and today" {
+  // The two constant rules differ at every second, so the date is where the comparison began.
+  (today, expected) = each(
+    ("1999-01-01", "2018-01-01"),
+    ("2012-06-01", "2018-01-01"),
+    ("2017-12-31", "2018-01-01"),
+    ("2018-01-02", "2018-01-02"),
+    ("2040-06-01", "2040-06-01"),
+  )
+  expect line_about("  differs at", report_on("America/Caracas", 2010, 2017, today))
+    == "  differs at {expected}T00:00:00Z: -04:30 all year"
+}
+
+test "equally good rules are compared from the range's end, though the table goes on" {
+  region = real_region("America/Caracas", 2010, 2025)
+  expect line_about("  differs at", report(region, Years { first: 2010, last: 2017 }, today: 0))
+    == "  differs at 2018-01-01T00:00:00Z: -04:30 all year"
+}
+
 test "says when a TZ string needs more than POSIX" {
   expect line_about("TZ string", report_on("Asia/Jerusalem", 2013, 2025, "2025-01-01"))
     == "TZ string: <+02>-2<+03>,M3.4.4/26,M10.5.0 (needs hours past 24, as in RFC 8536)"

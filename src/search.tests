@@ -1,6 +1,6 @@
 import ./calendar
 import ./model { PlainRule, plain_fit }
-import ./region { Region, Years }
+import ./region { Region, Years, parse_regions }
 import ./samples { real_region }
 import ./timeline { Change }
 
@@ -55,6 +55,36 @@ test "of two rules that fit equally well, the more usual one wins" {
   found = fit_real("Europe/Berlin", 2024, 2024)
   expect found.summary()
     == "the last Sunday of March at 02:00 to the last Sunday of October at 03:00; 0 exceptions, 63 rivals"
+}
+
+fn fit_table(years: Str, offset: Str, rows: [Str]) -> Fit {
+  region = parse_regions("region A\nyears {years}\noffset {offset}\n{rows.join("\n")}")[0]
+  fit(region.timeline, region.years.span())
+}
+
+test "of two rules that were last wrong together, the one that's wrong for less time wins" {
+  // +01:00 and +02:00 each need four exceptions, and each has a long stretch in one of the cases.
+  (month, winner, rival) = each(("06", 7200, 3600), ("10", 3600, 7200))
+  found = fit_table("2024 2024", "+01:00", [
+    "2024-02-01T00:00:00Z +02:00",
+    "2024-03-01T00:00:00Z +03:00",
+    "2024-04-01T00:00:00Z +01:00",
+    "2024-{month}-01T00:00:00Z +02:00",
+    "2024-12-01T00:00:00Z +04:00",
+  ])
+  expect found.rule == :constant(winner) and found.rivals == [Rule.constant(rival)]
+}
+
+test "a numbered weekday is more usual than a date, and a date than a weekday after a date" {
+  found =
+    fit_table("2024 2024", "+00:00", ["2024-04-10T00:00:00Z +01:00", "2024-10-27T01:00:00Z +00:00"])
+  starts = ([found.rule] + found.rivals).filter_map(rule => {
+    :seasonal(seasons) = rule else return none
+    if seasons.ends.pattern is :last(_, _) { seasons.begins.pattern.words() } else { none }
+  })
+
+  expect starts[..3]
+    == ["the second Wednesday of April", "April 10", "the first Wednesday on or after April 4"]
 }
 
 fn Rule.plain(self) -> PlainRule {
