@@ -7,7 +7,10 @@ import ./region { Region }
 // A constant rule has the same offset in both seasons, and no switches.
 pub data PlainRule { winter: Int, summer: Int, switches: (Switch, Switch)? }
 
-pub data PlainFit { exception_count: Int, rules: List<PlainRule> }
+// `rules` all need the fewest exceptions, and only their patterns can choose among `favorites`.
+pub data PlainFit { exception_count: Int, rules: List<PlainRule>, favorites: List<PlainRule> }
+
+data Score { exceptions: Int, right_since: Int, seconds_wrong: Int }
 
 data Event { at: Int, offset: Int }
 
@@ -91,16 +94,22 @@ fn offset_at(events: [Event], instant: Int) -> Int {
 }
 
 // Looks at each instant at which either clock changes, and counts where an exception has to begin.
-fn count_exceptions(rule: [Event], truth: [Event], from: Int, until: Int) -> Int {
-  var count = 0, in_force: Int? = none
-  for instant in (rule + truth).map(event => event.at).filter(at => from <= at < until).sorted() {
+fn score_of(rule: [Event], truth: [Event], from: Int, until: Int) -> Score {
+  instants = (rule + truth).map(event => event.at).filter(at => from <= at < until).sorted()
+  var score = Score { exceptions: 0, right_since: from, seconds_wrong: 0 }, in_force: Int? = none
+  for i, instant in instants {
     wanted = offset_at(truth, instant)
     needed: Int? = if offset_at(rule, instant) == wanted { none } else { wanted }
-    if needed is not none and needed != in_force { count += 1 }
+    if needed is not none {
+      if needed != in_force { score.exceptions += 1 }
+      score.right_since = instants.get(i + 1) else until
+      score.seconds_wrong += score.right_since - instant
+    }
+
     in_force = needed
   }
 
-  count
+  score
 }
 
 pub fn plain_fit(region: Region) -> PlainFit {
@@ -127,12 +136,17 @@ pub fn plain_fit(region: Region) -> PlainFit {
     }
   }
 
-  counted = rules
+  scored = rules
     .filter(rule => rule.takes_turns())
-    .map(rule => (rule, count_exceptions(rule.events(first - 2, last + 1), truth, from, until)))
-  fewest = counted.map(((_, count)) => count).min() else panic("there's always a constant rule")
+    .map(rule => (rule, score_of(rule.events(first - 2, last + 1), truth, from, until)))
+  best = scored
+      .map(((_, score)) => score)
+      .min_by(score => (score.exceptions, score.right_since, score.seconds_wrong))
+    else panic("there's always a constant rule")
+  tied = scored.filter(((_, score)) => score.exceptions == best.exceptions)
   PlainFit {
-    exception_count: fewest,
-    rules: counted.filter(((_, count)) => count == fewest).map(((rule, _)) => rule),
+    exception_count: best.exceptions,
+    rules: tied.map(((rule, _)) => rule),
+    favorites: tied.filter(((_, score)) => score == best).map(((rule, _)) => rule),
   }
 }

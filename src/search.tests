@@ -104,6 +104,7 @@ fn expect_same_as_model(region: Region) {
   expect found.exceptions.size == expected.exception_count
   expect found.rivals.size + 1 == expected.rules.size
   expect Set.of((found.rivals + [found.rule]).map(rule => rule.plain())) == Set.of(expected.rules)
+  expect expected.favorites.has(found.rule.plain())
 }
 
 test "agrees with the model on untidy real tables" {
@@ -159,7 +160,12 @@ fn invented_region(begins: Clause, ends: Clause, lawful: Int, history: History) 
     }
   }
 
-  var timeline = Timeline(3600)
+  region_of(years, 3600, changes)
+}
+
+// Leaves out the changes that a table would be refused for.
+fn region_of(years: Years, initial: Offset, changes: [Change]) -> Region {
+  var timeline = Timeline(initial)
   for change in changes.sorted_by(change => change.at) {
     is_new =
       timeline.changes.last()?.at != change.at and timeline.offset_at(change.at) != change.offset
@@ -167,6 +173,37 @@ fn invented_region(begins: Clause, ends: Clause, lawful: Int, history: History) 
   }
 
   Region { name: "Invented", years, timeline }
+}
+
+table Zone  | offset: Offset {
+  far_west  | -39_600
+  central   | 3600
+  half_hour | 5400
+  eastern   | 7200
+  far_east  | 50_400
+}
+
+type EraYears = Int where 1 <= it <= 3
+
+// Some years under one law. If its two zones are the same, the clocks are left alone.
+data Era { first: (Clause, Zone), second: (Clause, Zone), years: EraYears }
+
+type Eras = List<Era> where 1 <= it.size <= 4
+
+// The first law comes back at the end, so that its rule has to bridge the others.
+fn region_of_eras(eras: Eras) -> Region {
+  var changes = List<Change>(), year = 1995
+  for era in eras + [eras[0]] {
+    for _ in 0..era.years {
+      for (clause, zone) in [era.first, era.second] {
+        changes.push(Change { at: clause.instant_in(year), offset: zone.offset })
+      }
+
+      year += 1
+    }
+  }
+
+  region_of(Years { first: 1995, last: year - 1 }, eras[0].second.1.offset, changes)
 }
 
 type LawfulYears = Int where 1 <= it <= 8
@@ -181,6 +218,29 @@ test "agrees with the model on invented tables" (
   expect_same_as_model(invented_region(begins, ends, lawful, history))
 }
 
+test "agrees with the model on tables with several laws and offsets" (eras: Eras) {
+  set_time_limit(120s)
+  expect_same_as_model(region_of_eras(eras))
+}
+
+fn expect_bound_holds(region: Region) {
+  span = region.years.span()
+  periods = region.timeline.periods(span)
+  candidates = find_candidates(periods)
+  for (winter, summer), begins in candidates {
+    if winter >= summer { continue }
+    offsets = Offsets { winter, summer }
+    bound = Bound(periods, offsets)
+    for end in candidates.get((summer, winter)) else continue {
+      for begin in begins {
+        rule = Rule.seasonal(Seasons.of(offsets, begin.switch, end.switch) else continue)
+        needed = exceptions(rule.timeline(span), region.timeline, span)
+        expect bound.fewest_exceptions(begin.matches + end.matches) <= needed.size
+      }
+    }
+  }
+}
+
 test "the bound is never above a rule's real count" (
   begins: Clause,
   ends: Clause,
@@ -188,17 +248,10 @@ test "the bound is never above a rule's real count" (
   history: History,
 ) {
   set_time_limit(120s)
-  region = invented_region(begins, ends, lawful, history)
-  span = region.years.span()
-  periods = region.timeline.periods(span)
-  candidates = find_candidates(periods)
-  offsets = Offsets { winter: 3600, summer: 7200 }
-  bound = Bound(periods, offsets)
-  for begin in candidates.get((3600, 7200)) else return {
-    for end in candidates.get((7200, 3600)) else return {
-      rule = Rule.seasonal(Seasons.of(offsets, begin.switch, end.switch) else continue)
-      needed = exceptions(rule.timeline(span), region.timeline, span)
-      expect bound.fewest_exceptions(begin.matches + end.matches) <= needed.size
-    }
-  }
+  expect_bound_holds(invented_region(begins, ends, lawful, history))
+}
+
+test "the bound holds for each pair of offsets in a table with several laws" (eras: Eras) {
+  set_time_limit(120s)
+  expect_bound_holds(region_of_eras(eras))
 }
