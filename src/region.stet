@@ -124,7 +124,13 @@ fn parse_changes(rows: [Line], initial: Offset, span: Span) -> Timeline {
 fn parse_change(row: Line) -> Change {
   [time_text, offset_text] = row.text.words().list() else fail row.mistake(:expected_change)
   timestamp = time.Timestamp.parse(time_text) catch _ { fail row.mistake(:expected_change) }
-  (at, nanoseconds) = timestamp.to_parts()
-  if nanoseconds != 0 { fail row.mistake(:fraction_of_second) }
+  if has_fraction(time_text) { fail row.mistake(:fraction_of_second) }
+  (at, _) = timestamp.to_parts()
   Change { at, offset: parse_offset(offset_text) else fail row.mistake(:expected_change) }
+}
+
+// This looks at the text, since a Timestamp drops any digits after the ninth.
+fn has_fraction(time_text: Str) -> Bool {
+  (_, some(rest)) = time_text.cut('.') else return false
+  rest.get(rest.skip(0, "0")) is some('1'..='9')
 }

@@ -63,6 +63,14 @@ test "a mistake in a change is refused, with its line" {
   )
 }
 
+test "a fraction of a second is refused however small it is, unless it's zero" {
+  zeros = "0".repeat(each(0, 1, 8, 9, 20))
+  zone = each("Z", "+01:00")
+  expect_mistake(heading + "2024-03-31T01:00:00.{zeros}1{zone} +02:00", 4, :fraction_of_second)
+  expect parse_regions(heading + "2024-03-31T01:00:00.{zeros}0{zone} +02:00")
+    == parse_regions(heading + "2024-03-31T01:00:00{zone} +02:00")
+}
+
 type Wait = Int where 1 <= it <= 100_000_000
 
 test "a table reads back to the second" (first: time.Year, steps: List<(Wait, Offset)>) {
