@@ -4,6 +4,8 @@
 // repeats every 400 years, so other years are worked out from their twins in 2000 to 2399.
 import time
 
+part proofs/calendar
+
 pub type Instant = Int  // In seconds, leaving out leap seconds.
 pub type Day = Int
 
@@ -25,39 +27,92 @@ pub table Weekday | title: Str {
   saturday        | "Saturday"
 }
 
+// The Gregorian calendar as claims know it, for every year, with no use of std or of twins.
+pub spec fn leap_days_in(year: Int) -> Int {
+  opaque
+
+  claim 0 <= result <= 1
+
+  Int(year % 4 == 0 and (year % 100 != 0 or year % 400 == 0))
+}
+
+pub spec fn new_years_day(year: Int) -> Int {
+  opaque
+
+  skipped = (year - 1901).floor_div(100) - (year - 1601).floor_div(400)
+  365 * (year - 1970) + (year - 1969).floor_div(4) - skipped
+}
+
+pub spec fn new_year(year: Int) -> Int { new_years_day(year) * seconds_per_day }
+
+const days_before_month: [Int; 12] = [0, 31, 59, 90, 120, 151, 181, 212, 243, 273, 304, 334]
+
+// Month 13 is the next January.
+pub spec fn month_start(year: Int, month: Int) -> Int {
+  leap_days = if month > 2 { leap_days_in(year) } else { 0 }
+  new_years_day(year) + (days_before_month.get(month - 1) else 365) + leap_days
+}
+
+pub spec fn is_weekday(day: Int, weekday: Weekday) -> Bool { (day + 4 - Int(weekday)) % 7 == 0 }
+
 // Counts from 0 for Sunday. Day 0 was a Thursday.
 pub fn weekday_number(day: Day) -> Int { (day + 4).floor_mod(7) }
 
-pub fn weekday_of(day: Day) -> Weekday { Weekday.all[weekday_number(day)] }
+pub fn weekday_of(day: Day) -> Weekday {
+  claim is_weekday(day, result)
+
+  Weekday.all[weekday_number(day)]
+}
 
 pub fn first_on_or_after(weekday: Weekday, day: Day) -> Day {
-  claim day <= result < day + 7 and weekday_number(result) == Int(weekday)
+  claim day <= result < day + 7 and is_weekday(result, weekday)
 
   day + (Int(weekday) - weekday_number(day)).floor_mod(7)
 }
 
 pub fn first_of_month(year: Int, month: time.Month) -> Day {
+  claim result == month_start(year, month)
+
   cycles = (year - base_year).floor_div(years_per_cycle)
-  time.Date { year: twin_year(year), month, day: 1 }.day_number() + cycles * days_per_cycle
+  twin = time.Date { year: twin_year(year), month, day: 1 }
+  proof agrees_with_std(twin)
+  proof calendar_repeats(twin.year, cycles)
+  twin.day_number() + cycles * days_per_cycle
 }
 
 pub fn days_in_month(year: Int, month: time.Month) -> Int {
+  claim result == month_start(year, month + 1) - month_start(year, month)
+
   time.days_in_month(twin_year(year), month)
 }
 
 fn twin_year(year: Int) -> time.Year { base_year + year.floor_mod(years_per_cycle) }
 
 pub fn date_of(day: Day) -> Date {
+  claim day == month_start(result.year, result.month) + result.day - 1
+  claim day < month_start(result.year, result.month + 1)
+
   cycles = (day - base_day).floor_div(days_per_cycle)
   twin = time.Date.from_day_number(day - cycles * days_per_cycle)
+  proof time.date_round_trip_from_day(day - cycles * days_per_cycle)
+  proof agrees_with_std(twin)
+  proof calendar_repeats(twin.year, cycles)
   Date { year: twin.year + cycles * years_per_cycle, month: twin.month, day: twin.day }
 }
 
 pub fn day_of(instant: Instant) -> Day { instant.floor_div(seconds_per_day) }
 
-pub fn year_of(instant: Instant) -> Int { date_of(day_of(instant)).year }
+pub fn year_of(instant: Instant) -> Int {
+  claim new_year(result) <= instant < new_year(result + 1) by { year_length(result) }
 
-pub fn start_of_year(year: Int) -> Instant { first_of_month(year, 1) * seconds_per_day }
+  date_of(day_of(instant)).year
+}
+
+pub fn start_of_year(year: Int) -> Instant {
+  claim result == new_year(year)
+
+  first_of_month(year, 1) * seconds_per_day
+}
 
 // Such as 2024-03-31.
 pub fn date_text(day: Day) -> Text {

@@ -23,10 +23,10 @@ fn last_day_of(year: Int, month: time.Month) -> Day {
 pub fn Pattern.day_in(self, year: Int) -> Day {
   claim match self {
     :fixed(date) => result == date.day_in(year)
-    :last(weekday, month) => calendar.weekday_number(result) == Int(weekday)
-      and result <= last_day_of(year, month) < result + 7
+    :last(weekday, month) =>
+      calendar.is_weekday(result, weekday) and result <= last_day_of(year, month) < result + 7
     :on_or_after(weekday, date) =>
-      calendar.weekday_number(result) == Int(weekday) and result - 7 < date.day_in(year) <= result
+      calendar.is_weekday(result, weekday) and result - 7 < date.day_in(year) <= result
   }
 
   match self {
