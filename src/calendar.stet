@@ -45,6 +45,16 @@ pub spec fn new_years_day(year: Int) -> Int {
 
 pub spec fn new_year(year: Int) -> Int { new_years_day(year) * seconds_per_day }
 
+pub spec fn year_at(day: Int) -> Int {
+  opaque
+
+  claim new_years_day(result) <= day < new_years_day(result + 1)
+
+  guess = 1970 + (day * years_per_cycle).floor_div(days_per_cycle)
+  if day < new_years_day(guess) { return guess - 1 }
+  if day < new_years_day(guess + 1) { guess } else { guess + 1 }
+}
+
 const days_before_month: [Int; 12] = [0, 31, 59, 90, 120, 151, 181, 212, 243, 273, 304, 334]
 
 // Month 13 is the next January.
@@ -89,6 +99,11 @@ pub fn days_in_month(year: Int, month: time.Month) -> Int {
 fn twin_year(year: Int) -> time.Year { base_year + year.floor_mod(years_per_cycle) }
 
 pub fn date_of(day: Day) -> Date {
+  claim result.year == year_at(day) by {
+    year_length(result.year)
+    is_year_at(result.year, day)
+  }
+
   claim day == month_start(result.year, result.month) + result.day - 1
   claim day < month_start(result.year, result.month + 1)
 
