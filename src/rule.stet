@@ -4,6 +4,8 @@ import ./offset { Offset }
 import ./pattern { Switch }
 import ./timeline { Change, Span, Timeline }
 
+part proofs/rule
+
 // These 28 years have every calendar that two years in a row can have.
 const first_sample_year = 2001
 const last_sample_year = 2028
@@ -19,19 +21,77 @@ pub type Seasons {
   pub readonly ends: Switch,
   pub readonly spans_new_year: Bool,
 }
+  // It follows that they take turns in every year, as `always_takes_turns` proves.
+  claim every year in first_sample_year..=last_sample_year {
+    take_turns(@offsets, @begins, @ends, @spans_new_year, year)
+  }
+
+// Both of this year's switches come before next year's, and in the given order.
+pub spec fn take_turns(
+  offsets: Offsets,
+  begins: Switch,
+  ends: Switch,
+  ends_first: Bool,
+  year: Int,
+) -> Bool {
+  forward = begins.exact_instant(year, offsets.winter)
+  back = ends.exact_instant(year, offsets.summer)
+  if ends_first {
+    back < forward < ends.exact_instant(year + 1, offsets.summer)
+  } else {
+    forward < back < begins.exact_instant(year + 1, offsets.winter)
+  }
+}
+
+// The meaning of a rule: of its two switches, the one that came last sets the offset.
+pub spec fn Rule.shows(self, instant: Int) -> Int {
+  match self {
+    :constant(offset) => offset
+    :seasonal(seasons) => seasons.shows(instant)
+  }
+}
+
+pub spec fn Seasons.shows(self, instant: Int) -> Int {
+  opaque
+
+  claim result == @offsets.winter or result == @offsets.summer
+
+  began = @begins.latest(instant, @offsets.winter)
+  ended = @ends.latest(instant, @offsets.summer)
+  if began > ended { @offsets.summer } else { @offsets.winter }
+}
 
 // Returns none unless the two switches take turns in every year. "The first Sunday of March" and
 // "March 4" don't, since either may come first.
 pub fn Seasons.of(offsets: Offsets, begins: Switch, ends: Switch) -> Seasons? {
-  spans_new_year = ends.instant_in(2001, offsets.summer) < begins.instant_in(2001, offsets.winter)
-  seasons = Seasons { offsets, begins, ends, spans_new_year }
-  for year in first_sample_year..=last_sample_year {
-    (first, second) = seasons.changes_in(year)
-    (next, _) = seasons.changes_in(year + 1)
-    if not (first.at < second.at < next.at) { return none }
+  claim if result is some(seasons) { seasons.is_made_of(offsets, begins, ends) }
+  claim every seasons: Seasons {
+    if seasons.is_made_of(offsets, begins, ends) { result == seasons }
   }
 
-  seasons
+  spans_new_year = ends.instant_in(2001, offsets.summer) < begins.instant_in(2001, offsets.winter)
+  for year in first_sample_year..last_sample_year + 1 {
+    invariant every earlier in first_sample_year..year {
+      take_turns(offsets, begins, ends, spans_new_year, earlier)
+    }
+
+    forward = begins.instant_in(year, offsets.winter)
+    back = ends.instant_in(year, offsets.summer)
+    is_in_turn = if spans_new_year {
+      back < forward < ends.instant_in(year + 1, offsets.summer)
+    } else {
+      forward < back < begins.instant_in(year + 1, offsets.winter)
+    }
+
+    prove is_in_turn == take_turns(offsets, begins, ends, spans_new_year, year)
+    if not is_in_turn { return none }
+  }
+
+  Seasons { offsets, begins, ends, spans_new_year }
+}
+
+pub spec fn Seasons.is_made_of(self, offsets: Offsets, begins: Switch, ends: Switch) -> Bool {
+  @offsets == offsets and @begins == begins and @ends == ends
 }
 
 // Returns true if each year's switches fall in that year, by UTC and by both of the local times.
@@ -53,11 +113,28 @@ fn Seasons.changes_in(self, year: Int) -> (Change, Change) {
 }
 
 fn Seasons.timeline(self, span: Span) -> Timeline {
-  var timeline = Timeline(if @spans_new_year { @offsets.summer } else { @offsets.winter })
+  claim every instant in span.from..span.until { result.shows(instant) == @shows(instant) }
+
+  initial = if @spans_new_year { @offsets.summer } else { @offsets.winter }
+  var timeline = Timeline(initial)
 
   // A switch near New Year can fall in the year before or after its own.
-  for year in calendar.year_of(span.from) - 1..=calendar.year_of(span.until - 1) + 1 {
+  first_year = calendar.year_of(span.from) - 1
+  last_year = calendar.year_of(span.until - 1) + 1
+  proof switches_near(self, first_year - 1)
+  proof switches_near(self, last_year + 1)
+  proof calendar.year_length(first_year)
+  proof calendar.year_length(last_year)
+  proof calendar.years_apart(last_year, first_year + 1)
+  proof follows_its_switches(self, first_year - 1)
+  for year in first_year..last_year + 1 {
+    invariant every instant in span.from..span.until {
+      timeline.shows(instant)
+        == if instant < @first_switch(year) { @shows(instant) } else { initial }
+    }
+
     (first, second) = @changes_in(year)
+    proof follows_its_switches(self, year)
     timeline.push(first)
     timeline.push(second)
   }
@@ -67,6 +144,8 @@ fn Seasons.timeline(self, span: Span) -> Timeline {
 
 // Returns what the rule predicts within `span`. The result means nothing outside it.
 pub fn Rule.timeline(self, span: Span) -> Timeline {
+  claim every instant in span.from..span.until { result.shows(instant) == @shows(instant) }
+
   match self {
     :constant(offset) => Timeline(offset)
     :seasonal(seasons) => seasons.timeline(span)

@@ -31,7 +31,7 @@ spec fn offset_after(initial: Offset, changes: [Change], instant: Int) -> Int {
   }
 }
 
-spec fn Timeline.shows(self, instant: Int) -> Int { offset_after(@initial, @changes, instant) }
+pub spec fn Timeline.shows(self, instant: Int) -> Int { offset_after(@initial, @changes, instant) }
 
 // No change is hidden by another, or takes effect a second early or late.
 pub proof fn shows_every_change(timeline: Timeline, index: Size) {
@@ -47,6 +47,9 @@ pub fn Timeline.new(initial: Offset) -> Timeline { Timeline { initial, changes: 
 pub fn Timeline.push(edit self, change: Change) {
   require if @changes.last() is some(last) { last.at < change.at }
   claim @changes == old @changes + [change] and @initial == old @initial
+  claim every instant: Int {
+    @shows(instant) == if instant < change.at { (old self).shows(instant) } else { change.offset }
+  }
 
   @changes.push(change)
 }

@@ -32,6 +32,37 @@ pub proof fn calendar_repeats(year: Int, cycles: Int) {
   claim leap_days_in(later) == leap_days_in(year)
 }
 
+// The two years begin on the same weekday, and they and the next two are equally long.
+pub spec fn are_alike(year: Int, other: Int) -> Bool {
+  (new_years_day(year) - new_years_day(other)) % 7 == 0
+    and leap_days_in(year) == leap_days_in(other)
+    and leap_days_in(year + 1) == leap_days_in(other + 1)
+}
+
+pub proof fn has_a_like_year(year: Int) {
+  claim any other in 2001..=2028 { are_alike(year, other) }
+
+  prove leap_days_in(year) + leap_days_in(year + 1) <= 1
+
+  like = like_year(new_years_day(year).floor_mod(7), leap_days_in(year), leap_days_in(year + 1))
+  prove are_alike(year, like)
+}
+
+spec fn like_year(weekday: Int, leap: Int, next_leap: Int) -> Int {
+  claim 2001 <= result <= 2028
+  claim if 0 <= weekday < 7 and leap >= 0 and next_leap >= 0 and leap + next_leap <= 1 {
+    new_years_day(result).floor_mod(7) == weekday
+      and leap_days_in(result) == leap
+      and leap_days_in(result + 1) == next_leap
+  } by {
+    cases weekday
+  }
+
+  // Four years later, a year begins five weekdays later.
+  first = if leap == 1 { 2004 } else if next_leap == 1 { 2003 } else { 2001 }
+  first + 4 * (3 * (weekday - new_years_day(first))).floor_mod(7)
+}
+
 proof fn agrees_with_std(date: time.Date) {
   spec start = month_start(date.year, date.month)
   claim time.epoch_day(date) == start + date.day - 1

@@ -42,6 +42,17 @@ pub proof fn comes_in_order(pattern: Pattern, earlier: Int, later: Int) {
   }
 }
 
+pub proof fn is_alike_in_like_years(pattern: Pattern, year: Int, other: Int) {
+  require calendar.are_alike(year, other)
+
+  spec shift = calendar.new_years_day(year) - calendar.new_years_day(other)
+  claim pattern.exact_day(year) == pattern.exact_day(other) + shift
+  claim pattern.exact_day(year + 1) == pattern.exact_day(other + 1) + shift
+
+  calendar.year_length(year)
+  calendar.year_length(other)
+}
+
 pub proof fn is_latest_year(switch: Switch, year: Int, instant: Int, offset_before: Int) {
   claim (year <= switch.latest_year(instant, offset_before))
     == (switch.exact_instant(year, offset_before) <= instant)
