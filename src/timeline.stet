@@ -2,6 +2,8 @@
 import ./calendar { Instant }
 import ./offset { Offset }
 
+part proofs/timeline
+
 // The instants from `from` up to, but not including, `until`.
 pub data Span { from: Instant, until: Instant } where from < until
 
@@ -75,16 +77,79 @@ pub fn Timeline.offset_at(self, instant: Instant) -> Offset {
   @period_from(instant, instant + 1).offset
 }
 
-// Cuts `span` at each change.
+// The periods fill `span`, each has the timeline's offset, and no two in a row have the same one.
+pub spec fn Timeline.is_cut_into(self, periods: [Period], span: Span) -> Bool {
+  periods.size > 0
+    and periods[periods.size - 1].span.until == span.until
+    and @begins_with(periods, span.from)
+}
+
+pub spec fn Timeline.begins_with(self, periods: [Period], from: Int) -> Bool {
+  every i, period in periods {
+    period.span.from == end_of(periods, i, from)
+      and (i == 0 or periods[i - 1].offset != period.offset)
+      and every instant in period.span.from..period.span.until { @shows(instant) == period.offset }
+  }
+}
+
+// Where the first `count` periods end.
+pub spec fn end_of(periods: [Period], count: Int, from: Int) -> Int {
+  if 0 < count <= periods.size { periods[count - 1].span.until } else { from }
+}
+
+// Cuts `span` wherever the offset changes.
 pub fn Timeline.periods(self, span: Span) -> List<Period> {
+  claim @is_cut_into(result, span)
+
   var periods = List<Period>(), now = span.from
   while now < span.until {
+    invariant @begins_with(periods, span.from)
+      and now == end_of(periods, periods.size, span.from)
+      and now <= span.until
+
     period = @period_from(now, span.until)
-    periods.push(period)
+    add_or_extend(edit periods, period)
     now = period.span.until
   }
 
   periods
+}
+
+// How a prediction has done. `right_since` is just after the last second at which it was wrong.
+pub spec data Score { exceptions: Int, right_since: Int, seconds_wrong: Int }
+
+// The meaning of a score, second by second. One exception is an unbroken stretch in which the
+// prediction is wrong and the actual offset stays the same.
+pub spec fn score(predicted: fn(Int) -> Int, actual: Timeline, from: Int, until: Int) -> Score {
+  decreases until - from
+
+  if until <= from {
+    return Score { exceptions: 0, right_since: from, seconds_wrong: 0 }
+  }
+
+  last = until - 1
+  before = score(predicted, actual, from, last)
+  if predicted(last) == actual.shows(last) { return before }
+  goes_on = last > from
+    and predicted(last - 1) != actual.shows(last - 1)
+    and actual.shows(last - 1) == actual.shows(last)
+  Score {
+    exceptions: before.exceptions + Int(not goes_on),
+    right_since: until,
+    seconds_wrong: before.seconds_wrong + 1,
+  }
+}
+
+pub spec fn Timeline.score(self, actual: Timeline, from: Int, until: Int) -> Score {
+  score(instant => @shows(instant), actual, from, until)
+}
+
+pub spec fn score_of(exceptions: [Period], from: Int) -> Score {
+  Score {
+    exceptions: exceptions.size,
+    right_since: end_of(exceptions, exceptions.size, from),
+    seconds_wrong: exceptions.sum(period => period.span.until - period.span.from),
+  }
 }
 
 // At every second of the period, its offset is the actual one and isn't the predicted one.
@@ -121,14 +186,29 @@ pub fn exceptions(predicted: Timeline, actual: Timeline, span: Span) -> List<Per
   }
 
   claim are_separate(result)
+  claim score_of(result, span.from) == predicted.score(actual, span.from, span.until)
 
   var found = List<Period>(), now = span.from
   while now < span.until {
     // Everything before `now` is settled, so each new exception comes after the others.
     invariant every period in found { span.from <= period.span.from and period.span.until <= now }
+    invariant score_of(found, span.from) == predicted.score(actual, span.from, now)
+    invariant span.from <= now <= span.until
+    invariant (found.size > 0 and found[found.size - 1].span.until == now)
+      == (now > span.from and predicted.shows(now - 1) != actual.shows(now - 1))
+    invariant if found.size > 0 and found[found.size - 1].span.until == now {
+      found[found.size - 1].offset == actual.shows(now - 1)
+    }
 
     guess = predicted.period_from(now, span.until)
     truth = actual.period_from(now, guess.span.until)
+    proof score_while_steady(
+      instant => predicted.shows(instant),
+      actual,
+      span.from,
+      now,
+      truth.span.until,
+    )
     if guess.offset != truth.offset { add_or_extend(edit found, truth) }
     now = truth.span.until
   }

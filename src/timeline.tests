@@ -44,3 +44,8 @@ test "a change that comes a second late is one exception" {
   expect exceptions(predicted, actual, Span { from: 0, until: 9 })
     == [Period { span: Span { from: 2, until: 3 }, offset: 0 }]
 }
+
+test "a change that leaves the offset as it was doesn't end a period" {
+  timeline = Sketch { initial: 0, steps: [(2, 0), (2, 1), (2, 1)] }.timeline()
+  expect timeline.periods(Span { from: 0, until: 9 }).map(period => period.span.until) == [4, 9]
+}
