@@ -2,7 +2,7 @@
 import ./calendar
 import ./offset { Offset }
 import ./pattern { Switch }
-import ./timeline { Change, Span, Timeline }
+import ./timeline { Change, Score, Span, Timeline, score }
 
 part proofs/rule
 
@@ -14,6 +14,8 @@ pub type Rule = constant(Offset) | seasonal(Seasons)
 
 // The two offsets of a seasonal rule. Summer is whichever season has the clock further ahead.
 pub data Offsets { winter: Offset, summer: Offset } where winter < summer
+
+pub spec fn Offsets.has(self, offset: Int) -> Bool { offset == @winter or offset == @summer }
 
 pub type Seasons {
   pub readonly offsets: Offsets,
@@ -51,10 +53,14 @@ pub spec fn Rule.shows(self, instant: Int) -> Int {
   }
 }
 
+pub spec fn Rule.score(self, actual: Timeline, from: Int, until: Int) -> Score {
+  score(instant => @shows(instant), actual, from, until)
+}
+
 pub spec fn Seasons.shows(self, instant: Int) -> Int {
   opaque
 
-  claim result == @offsets.winter or result == @offsets.summer
+  claim @offsets.has(result)
 
   began = @begins.latest(instant, @offsets.winter)
   ended = @ends.latest(instant, @offsets.summer)

@@ -30,8 +30,9 @@ pub proof fn comes_yearly(pattern: Pattern, year: Int) {
 }
 
 pub proof fn comes_in_order(pattern: Pattern, earlier: Int, later: Int) {
-  claim if earlier <= later {
-    pattern.exact_day(earlier) + (later - earlier) <= pattern.exact_day(later)
+  spec years = later - earlier
+  claim if years >= 0 {
+    52 * 7 * years <= pattern.exact_day(later) - pattern.exact_day(earlier) <= 53 * 7 * years
   }
 
   decreases later - earlier
@@ -59,6 +60,17 @@ pub proof fn is_latest_year(switch: Switch, year: Int, instant: Int, offset_befo
 
   comes_in_order(switch.pattern, year, switch.latest_year(instant, offset_before))
   comes_in_order(switch.pattern, switch.latest_year(instant, offset_before) + 1, year)
+}
+
+pub proof fn latest_year_steps(switch: Switch, instant: Int, offset_before: Int) {
+  spec year = switch.latest_year(instant, offset_before)
+  claim switch.latest_year(instant - 1, offset_before)
+    == year - Int(switch.comes_at(instant, offset_before))
+
+  comes_yearly(switch.pattern, year - 1)
+  is_latest_year(switch, year - 1, instant - 1, offset_before)
+  is_latest_year(switch, year, instant - 1, offset_before)
+  is_latest_year(switch, year + 1, instant - 1, offset_before)
 }
 
 proof fn falls_in_own_month(pattern: Pattern, day: Int) {
