@@ -1,9 +1,11 @@
 // Finds the rule that needs the fewest exceptions.
-import ./bound { Bound }
+import ./bound { Bound, matches }
 import ./offset { Offset }
 import ./pattern { Switch, switches_at }
 import ./rule { Offsets, Rule, Seasons }
 import ./timeline { Period, Span, Timeline, exceptions }
+
+part proofs/search
 
 // `rivals` are the other rules that need just as few exceptions.
 pub data Fit { rule: Rule, exceptions: List<Period>, rivals: List<Rule> }
@@ -43,22 +45,66 @@ data Candidate { switch: Switch, matches: Int }
 
 // Groups the candidates by the offsets before and after them, with the most matches first.
 fn find_candidates(periods: [Period]) -> Map<(Offset, Offset), List<Candidate>> {
-  var matches = Map<(Offset, Offset, Switch), Int>()
-  for i in 1..periods.size {
-    before = periods[i - 1].offset
-    after = periods[i]
-    for switch in switches_at(after.span.from, before) {
-      matches.increment((before, after.offset, switch))
+  claim every before: Offset {
+    every after: Offset {
+      are_candidates(result.get((before, after)) else [], periods, before, after)
     }
   }
 
+  counts = count_matches(periods)
   var groups = Map<(Offset, Offset), List<Candidate>>()
-  for (before, after, switch), count in matches {
+  for (before, after, switch), count in counts {
+    invariant every offsets, group in groups {
+      group.all_distinct(candidate => candidate.switch) and every candidate in group {
+        counts.get((offsets.0, offsets.1, candidate.switch)) == candidate.matches
+          and not _rest.has((offsets.0, offsets.1, candidate.switch))
+      }
+    }
+
+    invariant every key, _ in counts {
+      _rest.has(key)
+        or (groups.get((key.0, key.1)) is some(group) and lists(group, group.size, key.2))
+    }
+
     groups.get_or_insert((before, after), []).push(Candidate { switch, matches: count })
   }
 
   for _, edit group in groups { group.sort_by(candidate => -candidate.matches) }
   groups
+}
+
+// Counts the changes that each switch matches, by the offsets before and after it.
+fn count_matches(periods: [Period]) -> Map<(Offset, Offset, Switch), Int> {
+  claim every key: (Offset, Offset, Switch) {
+    is_counted(result.get(key), periods, periods.size, key)
+  }
+
+  var counts = Map<(Offset, Offset, Switch), Int>()
+  for i in 1..periods.size {
+    invariant every key: (Offset, Offset, Switch) { is_counted(counts.get(key), periods, i, key) }
+
+    before = periods[i - 1].offset
+    after = periods[i]
+    switches = switches_at(after.span.from, before)
+    for j, switch in switches {
+      invariant every key: (Offset, Offset, Switch) {
+        is_counted(
+          counts.get(key),
+          periods,
+          if key.0 == before and key.1 == after.offset and switches[..j].has(key.2) {
+            i + 1
+          } else {
+            i
+          },
+          key,
+        )
+      }
+
+      counts.increment((before, after.offset, switch))
+    }
+  }
+
+  counts
 }
 
 // A rule, and what breaks a tie between it and another.
