@@ -87,6 +87,14 @@ test "a numbered weekday is more usual than a date, and a date than a weekday af
     == ["the second Wednesday of April", "April 10", "the first Wednesday on or after April 4"]
 }
 
+test "years outside the range don't affect the choice, or the order of its rivals" {
+  name = each("Europe/Berlin", "America/Santiago", "Africa/Cairo", "America/Caracas")
+  first = each(2006..2018)
+  last = first + each(0, 1, 4)
+  whole = real_region(name, 1990, 2030)
+  expect fit(whole.timeline, Years { first, last }.span()) == fit_real(name, first, last)
+}
+
 fn Rule.plain(self) -> PlainRule {
   match self {
     :constant(offset) => PlainRule { winter: offset, summer: offset, switches: none }

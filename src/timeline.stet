@@ -159,7 +159,7 @@ spec fn corrects(period: Period, predicted: Timeline, actual: Timeline) -> Bool 
   }
 }
 
-spec fn covers(periods: [Period], instant: Int) -> Bool {
+pub spec fn covers(periods: [Period], instant: Int) -> Bool {
   any period in periods { period.span.from <= instant < period.span.until }
 }
 
