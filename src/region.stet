@@ -8,6 +8,8 @@ import ./timeline { Change, Span, Timeline }
 pub data Years { first: time.Year, last: time.Year } where first <= last
 
 pub fn Years.span(self) -> Span {
+  claim result.from == calendar.new_year(@first) and result.until == calendar.new_year(@last + 1)
+
   Span { from: calendar.start_of_year(@first), until: calendar.start_of_year(@last + 1) }
 }
 

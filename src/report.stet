@@ -1,38 +1,25 @@
 // Puts what was found about a region into words.
-import ./calendar { Day, Instant, date_text, instant_text, seconds_per_day }
+import ./calendar { Day, date_text, instant_text, seconds_per_day }
+import ./findings { Findings, examine }
 import ./offset { offset_text }
 import ./posix
 import ./region { Region, Years }
 import ./rule { Rule }
-import ./search { fit }
-import ./ties { Tie, ties }
-import ./timeline { Disagreement, Period, Span, first_disagreement }
+import ./ties { Tie }
+import ./timeline { Disagreement, Period }
 
 const usual_ties_listed = 3
 
-// The rule is fitted to `range`, and then also tried on any later years that the table has.
 pub fn report(region: Region, range: Years, today: Day, lists_all_ties: Bool = false) -> Text {
-  span = range.span()
-  best = fit(region.timeline, span)
-  first = first_disagreement_since(span.from, best.rule, region)
-  now = today * seconds_per_day
-
-  // Within the range, the exceptions make every rule agree with the table.
-  tied = ties(best.rule, best.rivals, max(now, span.until))
-
+  found = examine(region, range, today)
   "{region.name}, {range.first} to {range.last}\n"
-    + "Rule: {rule_lines(best.rule, indent: "  ")}"
-    + tz_line(best.rule)
-    + exception_lines(best.exceptions)
-    + disagreement_line(first, region)
-    + outlook_line(best.rule, region, max(now, span.from))
-    + tie_lines(tied, if lists_all_ties { tied.size } else { usual_ties_listed })
-    + staleness_warning(best.exceptions, range)
-}
-
-fn first_disagreement_since(from: Instant, rule: Rule, region: Region) -> Disagreement? {
-  span = Span { from, until: region.years.span().until }
-  first_disagreement(rule.timeline(span), region.timeline, span)
+    + "Rule: {rule_lines(found.best.rule, indent: "  ")}"
+    + tz_line(found.best.rule)
+    + exception_lines(found.best.exceptions)
+    + disagreement_line(found.first, region)
+    + outlook_line(found, region)
+    + tie_lines(found.tied, if lists_all_ties { found.tied.size } else { usual_ties_listed })
+    + if found.is_stale { staleness_warning(range) } else { "" }
 }
 
 fn rule_lines(rule: Rule, indent: Str) -> Text {
@@ -74,18 +61,17 @@ fn disagreement_line(disagreement: Disagreement?, region: Region) -> Text {
     + "{offset_text(first.predicted)} and the table {offset_text(first.actual)}\n"
 }
 
-// Says how long the rule stays right without its exceptions, from the midnight `from`.
-fn outlook_line(rule: Rule, region: Region, from: Instant) -> Text {
-  label = "Stays right from {date_text(calendar.day_of(from))}"
-  end = region.years.span().until
-  if from >= end {
-    return "{label}: unknown, since the table ends with {region.years.last}\n"
+fn outlook_line(found: Findings, region: Region) -> Text {
+  from = found.outlook_from
+  answer = match found.outlook {
+    :past_the_table => "unknown, since the table ends with {region.years.last}"
+    :right_until(at) if at == from => "no, the rule alone is already wrong"
+    :right_until(at) => "{duration_words(at - from)}, until {instant_text(at)}"
+    :right_to_the_end =>
+      "at least {duration_words(region.years.span().until - from)}, to the end of the table"
   }
 
-  next = first_disagreement_since(from, rule, region)
-    else return "{label}: at least {duration_words(end - from)}, to the end of the table\n"
-  if next.at == from { return "{label}: no, the rule alone is already wrong\n" }
-  "{label}: {duration_words(next.at - from)}, until {instant_text(next.at)}\n"
+  "Stays right from {date_text(calendar.day_of(from))}: {answer}\n"
 }
 
 // Rounds down, so as never to promise too much.
@@ -111,10 +97,7 @@ fn tie_lines(tied: [Tie], most_listed: Size) -> Text {
   lines
 }
 
-// The fewest exceptions can go to an old law that simply fills more of the range than the new one.
-fn staleness_warning(exceptions: [Period], range: Years) -> Text {
-  last = exceptions.last() else return ""
-  if last.span.until <= calendar.start_of_year(range.last) { return "" }
+fn staleness_warning(range: Years) -> Text {
   "Warning: the rule needs an exception in {range.last}, the last year fitted.\n"
     + "  If the law has changed, use --from to leave out the years before that.\n"
 }

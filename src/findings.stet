@@ -1,0 +1,110 @@
+// Works out all that a region's report says, so that claims can cover it.
+import ./calendar { Day, Instant, new_year, seconds_per_day }
+import ./region { Region, Years }
+import ./rule { Rule }
+import ./search { Fit, fit, ranks_as_high }
+import ./ties { Tie, ties }
+import ./timeline { Disagreement, Span, Timeline, first_disagreement }
+
+pub data Findings {
+  best: Fit,
+  first: Disagreement?,
+  outlook_from: Instant,
+  outlook: Outlook,
+  tied: List<Tie>,
+  is_stale: Bool,
+}
+
+// How long the rule stays right without its exceptions.
+pub type Outlook = past_the_table | right_until(Instant) | right_to_the_end
+
+spec fn is_right(rule: Rule, table: Timeline, from: Int, until: Int) -> Bool {
+  every instant in from..until { rule.shows(instant) == table.shows(instant) }
+}
+
+spec fn first_errs_at(rule: Rule, table: Timeline, from: Int, at: Int, until: Int) -> Bool {
+  from <= at < until and is_right(rule, table, from, at) and rule.shows(at) != table.shows(at)
+}
+
+// The rule is fitted to `range`, and then also tried on any later years that the table has.
+pub fn examine(region: Region, range: Years, today: Day) -> Findings {
+  spec table = region.timeline
+  spec rule = result.best.rule
+  spec start = new_year(range.first)
+  spec end = new_year(range.last + 1)
+  spec table_end = new_year(region.years.last + 1)
+  spec midnight = today * seconds_per_day
+
+  claim result.best.reproduces(table, range.span()) and result.best.is_best(table, range.span())
+  claim every tie in result.tied { ranks_as_high(rule, tie.rival, table, range.span()) }
+  claim match result.first {
+    none => is_right(rule, table, start, table_end)
+    some(first) => first_errs_at(rule, table, start, first.at, table_end)
+      and first.predicted == rule.shows(first.at)
+      and first.actual == table.shows(first.at)
+  }
+
+  claim result.outlook_from == max(midnight, start)
+  claim (result.outlook is :past_the_table) == (result.outlook_from >= table_end)
+  claim match result.outlook {
+    :past_the_table => true
+    :right_until(at) => first_errs_at(rule, table, result.outlook_from, at, table_end)
+    :right_to_the_end => is_right(rule, table, result.outlook_from, table_end)
+  }
+
+  claim result.tied.size == result.best.rivals.size
+  claim every rival in result.best.rivals {
+    any tie in result.tied { tie.rival == rival }
+  }
+
+  claim every tie in result.tied { tie.is_first_difference(rule, max(midnight, end)) }
+
+  // Nobody is surprised: until the first date that's given, any equally good rule would do.
+  claim every rival in result.best.rivals {
+    every instant in max(midnight, end)..result.tied[0].differs_at {
+      rival.shows(instant) == rule.shows(instant)
+    }
+  }
+
+  claim result.is_stale == not is_right(rule, table, new_year(range.last), end)
+
+  span = range.span()
+  best = fit(region.timeline, span)
+  now = today * seconds_per_day
+  outlook_from = max(now, span.from)
+  Findings {
+    first: first_disagreement_since(span.from, best.rule, region),
+    outlook_from,
+    outlook: outlook_since(outlook_from, best.rule, region),
+    // Within the range, the exceptions make every rule agree with the table.
+    tied: ties(best.rule, best.rivals, max(now, span.until)),
+    is_stale: errs_in_last_year(best, range),
+    best,
+  }
+}
+
+fn first_disagreement_since(from: Instant, rule: Rule, region: Region) -> Disagreement? {
+  span = Span { from, until: region.years.span().until }
+  first_disagreement(rule.timeline(span), region.timeline, span)
+}
+
+fn outlook_since(from: Instant, rule: Rule, region: Region) -> Outlook {
+  if from >= region.years.span().until { return :past_the_table }
+  next = first_disagreement_since(from, rule, region) else return :right_to_the_end
+  :right_until(next.at)
+}
+
+// The fewest exceptions can go to an old law that simply fills more of the range than the new one.
+fn errs_in_last_year(best: Fit, range: Years) -> Bool {
+  claim every table: Timeline {
+    if best.reproduces(table, range.span()) {
+      result == not is_right(best.rule, table, new_year(range.last), new_year(range.last + 1))
+    }
+  }
+
+  start = calendar.start_of_year(range.last)
+  proof calendar.years_apart(range.first, range.last)
+  proof calendar.year_length(range.last)
+  prove every period in best.exceptions { period.span.has(period.span.until - 1) }
+  best.exceptions.any(exception => exception.span.until > start)
+}
