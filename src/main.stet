@@ -45,6 +45,10 @@ fn range_to_fit(region: Region, options: Options) -> Years {
 
 // Nothing is printed unless every region gets its report.
 fn run(options: Options) {
+  claim before io.with_stdout(_) { parse_regions returned _ }
+  claim never uses Stdout except [io.with_stdout]
+  claim if parse_regions failed _ { fails Failure { exit_code: bad_table, .. } }
+
   path = if options.file is some(file) { file.path() } else { none }
   input = io.reader_or_stdin(path).read_all() catch e {
     fail Failure { exit_code: bad_request, message: "{e}" }

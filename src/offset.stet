@@ -4,8 +4,18 @@ import ./calendar
 
 pub type Offset = Int where -86_400 < it < 86_400  // In seconds.
 
+// The meaning of an offset's text, which is a sign and a time of day with no fraction.
+pub spec fn parsed_offset(text: [u8]) -> Int? {
+  if text.size == 0 or text.size > 1 << 48 or text.has('.') { return none }
+  clock = try time.TimeOfDay.parse(text[1..])
+  seconds = (clock.hour * 60 + clock.minute) * 60 + clock.second
+  if text[0] == '+' { seconds } else if text[0] == '-' { -seconds } else { none }
+}
+
 // Reads an offset such as +01:00 or -00:44:30.
 pub fn parse_offset(text: Str) -> Offset? {
+  claim result == parsed_offset(text)
+
   sign = match try text.get(0) {
     '+' => 1
     '-' => -1

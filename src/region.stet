@@ -60,10 +60,72 @@ fn meaningful_lines(input: [u8]) -> (List<Line>, Line) {
   (lines, Line { number, text: "" })
 }
 
+// The row is an RFC 3339 time and an offset, and they are this change's.
+spec fn Line.states(self, change: Change) -> Bool {
+  opaque
+
+  words = @text.word_list()
+  words.size == 2
+    and time.parsed_timestamp(words[0]) is some((seconds, _, _))
+    and seconds == change.at
+    and offset.parsed_offset(words[1]) == change.offset
+}
+
+// Each row is one of the timeline's changes, and each of those is a row that changes the offset.
+spec fn are_its_rows(timeline: Timeline, rows: [Line], span: Span) -> Bool {
+  changes = timeline.changes
+  changes.size == rows.size
+    and (every row in rows {
+      any change in changes { row.states(change) }
+    })
+    and every i, change in changes {
+      (any row in rows { row.states(change) })
+        and span.has(change.at)
+        and change.offset != if i == 0 { timeline.initial } else { changes[i - 1].offset }
+    }
+}
+
+// The region's table is the lines that begin at `start`.
+spec fn Region.is_read_from(self, lines: [Line], start: Int) -> Bool {
+  opaque
+
+  end = start + @line_count()
+  0 <= start
+    and end <= lines.size
+    and parse_name(lines[start]) returns name
+    and name == @name
+    and parse_years(lines[start + 1]) returns years
+    and years == @years
+    and parse_initial_offset(lines[start + 2]) returns initial
+    and initial == @timeline.initial
+    and are_its_rows(@timeline, lines[start + 3..end], @years.span())
+}
+
+spec fn Region.line_count(self) -> Int { 3 + @timeline.changes.size }
+
+// The regions' tables follow one another, and make up the first `count` lines.
+spec fn are_read_from(regions: [Region], lines: [Line], count: Int) -> Bool {
+  last = regions.last() else return count == 0
+  start = count - last.line_count()
+  last.is_read_from(lines, start) and are_read_from(regions[..regions.size - 1], lines, start)
+}
+
 pub fn parse_regions(input: [u8]) -> List<Region> {
+  claim if succeeds {
+    meaningful_lines(input) returns (lines, _) and are_read_from(result, lines, lines.size)
+  }
+
+  claim if succeeds {
+    result.size > 0 and result.all_distinct(region => region.name)
+  }
+
   (lines, end) = meaningful_lines(input)
   var regions = List<Region>(), names = Set<Text>(), at = 0
   loop {
+    invariant are_read_from(regions, lines, at)
+    invariant regions.all_distinct(region => region.name)
+      and every region in regions { names.has(region.name) }
+
     heading = lines.get(at) else end
     name = parse_name(heading)
     if names.has(name) { fail heading.mistake(:repeated_region) }
@@ -108,11 +170,21 @@ fn parse_initial_offset(line: Line) -> Offset {
 
 // The rows may be in any order, so that announced changes can be pasted above or below past ones.
 fn parse_changes(rows: [Line], initial: Offset, span: Span) -> Timeline {
+  claim if succeeds {
+    result.initial == initial and are_its_rows(result, rows, span)
+  }
+
   var changes = rows.map(row => (row, parse_change(row)))
   changes.sort_by(((_, change)) => change.at)
 
   var timeline = Timeline(initial)
-  for (row, change) in changes {
+  for i, (row, change) in changes {
+    invariant timeline.initial == initial and timeline.changes == changes[..i].map(pair => pair.1)
+    invariant every k, done in timeline.changes {
+      span.has(done.at)
+        and done.offset != if k == 0 { initial } else { timeline.changes[k - 1].offset }
+    }
+
     previous = timeline.changes.last()
     if not span.has(change.at) { fail row.mistake(:outside_years) }
     if previous?.at == change.at { fail row.mistake(:repeated_instant) }
@@ -124,6 +196,8 @@ fn parse_changes(rows: [Line], initial: Offset, span: Span) -> Timeline {
 }
 
 fn parse_change(row: Line) -> Change {
+  claim if succeeds { row.states(result) }
+
   [time_text, offset_text] = row.text.words().list() else fail row.mistake(:expected_change)
   timestamp = time.Timestamp.parse(time_text) catch _ { fail row.mistake(:expected_change) }
   if has_fraction(time_text) { fail row.mistake(:fraction_of_second) }
