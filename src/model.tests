@@ -49,7 +49,7 @@ fn all_patterns() -> List<Pattern> {
   patterns
 }
 
-const every_pattern = all_patterns()
+pub const every_pattern = all_patterns()
 
 fn switches_between(before: Int, after: Int, events: [Event]) -> Set<Switch> {
   var found = Set<Switch>()

@@ -1,3 +1,5 @@
+import ./model { every_pattern }
+
 fn date_in(pattern: Pattern, year: Int) -> Text { calendar.date_text(pattern.day_in(year)) }
 
 fn after(weekday: Weekday, month: time.Month, day: time.Day) -> Pattern {
@@ -34,6 +36,11 @@ test "every pattern is listed for its day, under exactly one name" (
 ) {
   days = days_in_28_years(pattern)
   expect patterns_on(pattern.day_in(year)).count(other => days_in_28_years(other) == days) == 1
+}
+
+// Two rules with the same changes would leave `ties` with no date to give.
+test "no two patterns that are searched fall on the same days" {
+  expect Set.of(every_pattern.map(pattern => days_in_28_years(pattern))).size == every_pattern.size
 }
 
 test "a switch is found by the local date, which may not be the date in UTC" {

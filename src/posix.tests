@@ -1,4 +1,5 @@
 import zone
+import ./model { every_pattern }
 import ./rule { Offsets }
 import ./samples { real_region }
 import ./search { fit }
@@ -33,13 +34,7 @@ test "a change at New Year has no TZ string" {
   expect tz_string(:seasonal(seasons)) is none
 }
 
-test "another reader of the TZ string finds the rule's changes" (
-  offsets: Offsets,
-  begins: Switch,
-  ends: Switch,
-) {
-  rule = Rule.seasonal(Seasons.of(offsets, begins, ends) else return)
-  tz = tz_string(rule) else return
+fn expect_same_changes(rule: Rule, tz: TzString) {
   reader = zone.parse_posix(tz.text) else panic("{tz.text} isn't a TZ string")
   span = Span { from: calendar.start_of_year(2080), until: calendar.start_of_year(2120) }
   for period in rule.timeline(span).periods(span) {
@@ -48,4 +43,63 @@ test "another reader of the TZ string finds the rule's changes" (
     expect reader.offset_at(from).seconds == period.offset
     expect min(next.seconds(), span.until) == period.span.until
   }
+}
+
+test "another reader of the TZ string finds the rule's changes" (
+  offsets: Offsets,
+  begins: Switch,
+  ends: Switch,
+) {
+  rule = Rule.seasonal(Seasons.of(offsets, begins, ends) else return)
+  expect_same_changes(rule, tz_string(rule) else return)
+}
+
+test "every pattern that stays in its year has a TZ string that gives its changes" {
+  set_time_limit(120s)
+  for pattern in every_pattern {
+    is_early = pattern.day_in(2001) < calendar.first_of_month(2001, 7)
+    ends = Switch { pattern: :last(:sunday, if is_early { 9 } else { 3 }), time: 0 }
+    seasons = Seasons.of(
+      Offsets { winter: 0, summer: 3600 },
+      Switch { pattern, time: 43_200 },
+      ends,
+    ) else panic("the switches take turns")
+    tz = tz_string(:seasonal(seasons))
+    expect (tz is none) == (pattern is :on_or_after(_, date) and date.month == 12 and date.day > 25)
+    if tz is some(found) { expect_same_changes(:seasonal(seasons), found) }
+  }
+}
+
+test "another reader of a constant rule's TZ string finds its offset" (offset: Offset) {
+  tz = tz_string(:constant(offset)) else panic("a constant rule has no switches")
+  reader = zone.parse_posix(tz.text) else panic("{tz.text} isn't a TZ string")
+  expect reader.offset_at(Moment.epoch()).seconds == offset
+  expect reader.next_change(Moment.epoch()) is none
+}
+
+test "a switch's time needs the extension from 25:00 on" {
+  (time, needs_extension) = each((3599, false), (3600, true))
+  late = Switch { pattern: :on_or_after(:friday, MonthDay { month: 3, day: 23 }), time }
+  usual = Switch { pattern: :last(:sunday, 10), time: 7200 }
+  (begins, ends) = each((late, usual), (usual, late))
+  seasons = Seasons.of(Offsets { winter: 0, summer: 3600 }, begins, ends)
+    else panic("the switches take turns")
+  expect tz_string(:seasonal(seasons))?.needs_extension == needs_extension
+}
+
+test "a switch that's in another year by any one of the three clocks has no TZ string" {
+  // Each case is the last second that's still within the year, and which way leaves it.
+  (winter, summer, is_begin, month, day, time, step) = each(
+    (3600, 7200, true, 1, 1, 3600, -1),        // By UTC.
+    (-7200, -3600, false, 1, 1, 3600, -1),     // By winter time.
+    (-7200, -3600, false, 12, 31, 82_799, 1),  // By UTC.
+    (3600, 7200, true, 12, 31, 82_799, 1),     // By summer time.
+  )
+  is_outside = each(false, true)
+  edge = Switch { pattern: :fixed(MonthDay { month, day }), time: time + step * Int(is_outside) }
+  in_june = Switch { pattern: :last(:sunday, 6), time: 0 }
+  (begins, ends) = if is_begin { (edge, in_june) } else { (in_june, edge) }
+  seasons =
+    Seasons.of(Offsets { winter, summer }, begins, ends) else panic("the switches take turns")
+  expect (tz_string(:seasonal(seasons)) is none) == is_outside
 }

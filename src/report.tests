@@ -1,6 +1,11 @@
 import time
+import ./model { every_pattern }
+import ./pattern { Switch }
+import ./reader { read_instant, read_offset, read_pattern, read_rule }
 import ./region { parse_regions }
+import ./rule { Offsets, Seasons }
 import ./samples { real_region }
+import ./timeline { Change, Span, Timeline }
 
 fn report_on(name: Str, first: Int, last: Int, today: Str) -> Text {
   region = real_region(name, first, last)
@@ -90,4 +95,97 @@ test "fits changes at New Year, in the first and the last years that a table can
   text = report(region, region.years, today: 0)
   expect text.contains("from December 31 at 20:59:59\n  until January 1 at 00:00, across New Year")
   expect text.contains("TZ string: none,") and text.contains("Exceptions: none")
+}
+
+test "every pattern's words read back" {
+  for pattern in every_pattern { expect read_pattern(pattern.words()) == pattern }
+}
+
+test "a rule's words read back" (offsets: Offsets, begins: Switch, ends: Switch) {
+  rule = if Seasons.of(offsets, begins, ends) is some(seasons) {
+    Rule.seasonal(seasons)
+  } else {
+    Rule.constant(offsets.winter)
+  }
+
+  lines = rule_lines(rule, indent: "").lines()
+  expect read_rule(lines[0], lines[1..]) == rule
+}
+
+// What's found is proved, so this covers the rest: that the report says it.
+fn expect_findings_read_back(region: Region, today: Day) {
+  found = examine(region, region.years, today)
+  text = report(region, region.years, today, lists_all_ties: true)
+  lines = text.lines()
+  expect read_rule(lines[1].trim_prefix("Rule: "), lines[2..]) == found.best.rule
+
+  var exceptions = List<Period>(), tied = List<Tie>(), first: Disagreement? = none
+  for i, line in lines {
+    match line.words().list() {
+      ["use", offset, "from", from, "until", until] => exceptions.push(Period {
+        span: Span { from: read_instant(from), until: read_instant(until) },
+        offset: read_offset(offset),
+      })
+      ["differs", "at", at, ..] => tied.push(Tie {
+        rival: read_rule(line.trim_prefix("  differs at {at} "), lines[i + 1..]),
+        differs_at: read_instant(at.trim_suffix(":")),
+      })
+      [
+        "First",
+        _,
+        at,
+        "when",
+        "the",
+        "rule",
+        "gives",
+        predicted,
+        "and",
+        "the",
+        "table",
+        actual,
+      ] => first = Disagreement {
+        at: read_instant(at.trim_suffix(",")),
+        predicted: read_offset(predicted),
+        actual: read_offset(actual),
+      }
+      else => {}
+    }
+  }
+
+  expect exceptions == found.best.exceptions and tied == found.tied and first == found.first
+  expect text.contains("Warning:") == found.is_stale
+}
+
+test "the report on a real table reads back" {
+  name = each("Africa/Monrovia", "Africa/Casablanca", "Australia/Lord_Howe", "America/Sao_Paulo")
+  (first, last) = each((1960, 1985), (2017, 2018), (2010, 2025))
+  expect_findings_read_back(real_region(name, first, last), today: 20_000)
+}
+
+type FirstYear = Int where 0 <= it <= 9000
+type Steps = List<(u32, Bool)> where it.size <= 6
+
+test "the report on an odd table reads back" (
+  first: FirstYear,
+  offsets: Offsets,
+  steps: Steps,
+  today: i16,
+) {
+  years = Years { first, last: first + 2 }
+  var timeline = Timeline(offsets.winter), at = years.span().from - 1
+  for (wait, is_foreign) in steps {
+    at += 1 + wait % 20_000_000
+    current = timeline.offset_at(at)
+    offset = if is_foreign {
+      0
+    } else if current == offsets.winter {
+      offsets.summer
+    } else {
+      offsets.winter
+    }
+
+    if years.span().has(at) and offset != current { timeline.push(Change { at, offset }) }
+  }
+
+  expect_findings_read_back(Region { name: "Odd", years, timeline }, today)
 }
