@@ -6,11 +6,14 @@
   summer. One long exception can't cover several skipped summers, or a rule that was abolished
   years ago would keep winning.
 - **Which rules take part?** A constant offset, or two offsets with a yearly switch each way. Each
-  switch has to match at least one supplied change exactly, so that no date is invented.
+  switch has to match at least one supplied change exactly, so that no date is invented. A change
+  at the range's very first second can't be that match, since the offset before it belongs to a year
+  outside the range. That can cost an exception, which starting a year earlier may save.
 - **Who states the range?** The table does, in whole UTC years, and it's taken to list every change
   in them. The command line can narrow it.
-- **What is "a coming year"?** Any year after both the range and today, however far off. The report
-  gives the first date on which the rules differ, and the reader judges whether that's soon.
+- **What is "a coming year"?** Any time from the range's end, or from midnight UTC today if that's
+  later, however far off. The report gives the first date on which the rules differ, and the reader
+  judges whether that's soon.
 
 ## Rules that must always hold
 1. The rule and its exceptions give the table's offset at every second of the range.
@@ -22,10 +25,13 @@
 7. A table with a mistake in it is refused, and gets no report.
 
 ## Other rules
-- A rule's two switches have to take turns in every year, and neither can be on February 29.
+- A rule's two switches have to take turns in every year, with both of one year's before either of
+  the next year's, and neither can be on February 29.
 - Summer time is the offset that's further ahead, whatever the local law calls it.
 - Of equally good rules, the one whose last exception ends soonest is reported. Next comes the one
-  that's wrong for the fewest seconds, and then the one with the most usual patterns.
+  that's wrong for the fewest seconds, and then the one with the most usual patterns. A constant
+  offset is the most usual, then a last weekday, a first to fourth weekday, a fixed date, and a
+  weekday on or after any other date. A rule's two switches count equally.
 - Years outside `--from` and `--to` never affect the choice, even to break a tie.
 - `--from` and `--to` have to be within every table's years, or no region gets a report.
 - The first disagreement is counted from the start of the range, so it may be in the past. "Stays

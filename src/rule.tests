@@ -49,6 +49,12 @@ test "switches that don't take turns make no rule" {
   expect Seasons.of(central_europe, last_sunday(3, 2), last_sunday(3, 3)) is none
 }
 
+test "a year's last switch has to come before the next year's first" {
+  // Midnight in summer time is 23:00 in winter time.
+  expect Seasons.of(central_europe, on_date(12, 31, 82_799), on_date(1, 1, 0)) is not none
+  expect Seasons.of(central_europe, on_date(12, 31, each(82_800, 82_801)), on_date(1, 1, 0)) is none
+}
+
 test "switches that are accepted take turns for a whole cycle of the calendar" (
   begins: Switch,
   ends: Switch,
