@@ -103,8 +103,5 @@ fn errs_in_last_year(best: Fit, range: Years) -> Bool {
   }
 
   start = calendar.start_of_year(range.last)
-  proof calendar.years_apart(range.first, range.last)
-  proof calendar.year_length(range.last)
-  prove every period in best.exceptions { period.span.has(period.span.until - 1) }
   best.exceptions.any(exception => exception.span.until > start)
 }

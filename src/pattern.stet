@@ -86,7 +86,6 @@ pub fn patterns_on(day: Day) -> List<Pattern> {
   var patterns = List<Pattern>()
   if month_day_of(day) is some(fixed) { patterns.push(:fixed(fixed)) }
   if last_day_of(date.year, date.month) < day + 7 { patterns.push(:last(weekday, date.month)) }
-  prove every pattern in patterns { pattern.falls_on(day) and not pattern.is_alias() }
   prove every pattern: Pattern {
     if pattern.falls_on(day) and pattern is not :on_or_after(_, _) { patterns.has(pattern) }
   } by {
@@ -102,7 +101,6 @@ pub fn patterns_on(day: Day) -> List<Pattern> {
   }
 
   for earlier in day - 6..day + 1 {
-    invariant every pattern in patterns { pattern.falls_on(day) and not pattern.is_alias() }
     invariant every pattern: Pattern {
       if pattern.falls_on(day) and not pattern.is_alias() {
         patterns.has(pattern) or pattern.is_anchored_in(earlier, day)

@@ -180,10 +180,6 @@ fn parse_changes(rows: [Line], initial: Offset, span: Span) -> Timeline {
   var timeline = Timeline(initial)
   for i, (row, change) in changes {
     invariant timeline.initial == initial and timeline.changes == changes[..i].map(pair => pair.1)
-    invariant every k, done in timeline.changes {
-      span.has(done.at)
-        and done.offset != if k == 0 { initial } else { timeline.changes[k - 1].offset }
-    }
 
     previous = timeline.changes.last()
     if not span.has(change.at) { fail row.mistake(:outside_years) }

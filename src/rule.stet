@@ -89,7 +89,6 @@ pub fn Seasons.of(offsets: Offsets, begins: Switch, ends: Switch) -> Seasons? {
       forward < back < begins.instant_in(year + 1, offsets.winter)
     }
 
-    prove is_in_turn == take_turns(offsets, begins, ends, spans_new_year, year)
     if not is_in_turn { return none }
   }
 
@@ -127,6 +126,8 @@ fn Seasons.timeline(self, span: Span) -> Timeline {
   // A switch near New Year can fall in the year before or after its own.
   first_year = calendar.year_of(span.from) - 1
   last_year = calendar.year_of(span.until - 1) + 1
+
+  // The years on either side of those have no switch in the span.
   proof switches_near(self, first_year - 1)
   proof switches_near(self, last_year + 1)
   proof calendar.year_length(first_year)

@@ -253,13 +253,12 @@ fn Leaders.consider_seasons(
 
   bound = Bound(periods, offsets)
   for i, begin in begins {
-    invariant @are_scored(actual, span)
+    // Each pair with an earlier beginning now leads or is beaten, even if it was skipped.
     invariant every rule: Rule {
       @follow(old self, rule, is_paired(rule, offsets, begins, i, ends, 0), actual, span)
     }
 
     for j, end in ends {
-      invariant @are_scored(actual, span)
       invariant every rule: Rule {
         @follow(old self, rule, is_paired(rule, offsets, begins, i, ends, j), actual, span)
       }

@@ -193,7 +193,6 @@ pub fn exceptions(predicted: Timeline, actual: Timeline, span: Span) -> List<Per
     // Everything before `now` is settled, so each new exception comes after the others.
     invariant every period in found { span.from <= period.span.from and period.span.until <= now }
     invariant score_of(found, span.from) == predicted.score(actual, span.from, now)
-    invariant span.from <= now <= span.until
     invariant (found.size > 0 and found[found.size - 1].span.until == now)
       == (now > span.from and predicted.shows(now - 1) != actual.shows(now - 1))
     invariant if found.size > 0 and found[found.size - 1].span.until == now {

@@ -66,6 +66,8 @@ proof fn counts_each_switch(seasons: Seasons, instant: Int) {
 
   rule.changes_at_its_switches(seasons, instant)
   pattern.latest_year_steps(seasons.begins, instant, seasons.offsets.winter)
+
+  // The same goes for the other switch.
   pattern.latest_year_steps(seasons.ends, instant, seasons.offsets.summer)
 }
 
@@ -129,6 +131,8 @@ proof fn within_period(seasons: Seasons, actual: Timeline, from: Int, start: Int
   }
 }
 
+// Of the exceptions' ends, the foreign periods and the changes that only the table makes take their
+// share. The spare ones have to be enough for the changes that only the rule makes.
 proof fn holds_so_far(
   seasons: Seasons,
   actual: Timeline,
@@ -156,15 +160,12 @@ proof fn holds_so_far(
     period = periods[count - 1]
     start = period.span.from
     holds_so_far(seasons, actual, from, periods, count - 1)
-    prove start == end_of(periods, count - 1, from)
     prove actual.shows(start) == period.offset and actual.shows(until - 1) == period.offset
-    prove if count > 1 {
-      actual.shows(start - 1) == periods[count - 2].offset
-        and periods[count - 2].offset != period.offset
-    }
 
     within_period(seasons, actual, from, start, until)
     counts_each_switch(seasons, start)
+
+    // If both clocks make the same change here, `matches` counts it.
     rule.changes_at_its_switches(seasons, start)
     run_has_switches(seasons, start, tally(periods, count - 1, seasons.offsets).run_seconds)
   }

@@ -21,9 +21,6 @@ pub proof fn years_apart(earlier: Int, later: Int) {
 
 pub proof fn is_year_at(year: Int, day: Int) {
   claim (year == year_at(day)) == (new_years_day(year) <= day < new_years_day(year + 1))
-
-  years_apart(year + 1, year_at(day))
-  years_apart(year_at(day) + 1, year)
 }
 
 pub proof fn calendar_repeats(year: Int, cycles: Int) {

@@ -9,8 +9,6 @@ pub proof fn alias_is_a_last_weekday(weekday: Weekday, date: MonthDay, year: Int
 
 proof fn date_is_in_its_year(date: MonthDay, year: Int) {
   claim calendar.new_years_day(year) <= date.exact_day(year) < calendar.new_years_day(year + 1)
-
-  calendar.year_length(year)
 }
 
 pub proof fn stays_near_its_year(pattern: Pattern, year: Int) {
@@ -59,7 +57,6 @@ pub proof fn is_latest_year(switch: Switch, year: Int, instant: Int, offset_befo
     == (switch.exact_instant(year, offset_before) <= instant)
 
   comes_in_order(switch.pattern, year, switch.latest_year(instant, offset_before))
-  comes_in_order(switch.pattern, switch.latest_year(instant, offset_before) + 1, year)
 }
 
 pub proof fn latest_year_steps(switch: Switch, instant: Int, offset_before: Int) {
@@ -68,8 +65,6 @@ pub proof fn latest_year_steps(switch: Switch, instant: Int, offset_before: Int)
     == year - Int(switch.comes_at(instant, offset_before))
 
   comes_yearly(switch.pattern, year - 1)
-  is_latest_year(switch, year - 1, instant - 1, offset_before)
-  is_latest_year(switch, year, instant - 1, offset_before)
   is_latest_year(switch, year + 1, instant - 1, offset_before)
 }
 
@@ -115,13 +110,6 @@ proof fn comes_on_its_day(switch: Switch, instant: Int, offset_before: Int) {
   claim switch.comes_at(instant, offset_before)
     == (switch.time == local.floor_mod(seconds_per_day) and switch.pattern.falls_on(day))
 
-  year = calendar.year_at(day)
   latest = switch.latest_year(instant, offset_before)
   stays_near_its_year(switch.pattern, latest)
-  calendar.years_apart(latest + 1, year)
-  calendar.years_apart(year + 1, latest)
-  is_latest_year(switch, year, instant, offset_before)
-  is_latest_year(switch, year - 1, instant, offset_before)
-  comes_in_order(switch.pattern, year, latest)
-  comes_in_order(switch.pattern, year - 1, latest)
 }

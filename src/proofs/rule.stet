@@ -31,7 +31,6 @@ proof fn switches_near(seasons: Seasons, year: Int) {
   claim seasons.second_switch(year) < calendar.new_year(year + 1) + 7 * calendar.seconds_per_day
 
   pattern.stays_near_its_year(seasons.begins.pattern, year)
-  pattern.stays_near_its_year(seasons.ends.pattern, year)
 }
 
 // What the clock should show from a year's first switch until the next year's.
@@ -88,13 +87,10 @@ pub proof fn changes_at_its_switches(seasons: Seasons, instant: Int) {
   always_takes_turns(seasons, year - 1)
   always_takes_turns(seasons, year)
   always_takes_turns(seasons, year + 1)
-  follows_them_at(seasons, year, instant)
   follows_them_at(seasons, year, instant - 1)
   follows_them_at(seasons, year - 1, instant - 1)
   pattern.is_latest_year(seasons.begins, year - 1, instant, winter)
-  pattern.is_latest_year(seasons.begins, year, instant, winter)
   pattern.is_latest_year(seasons.begins, year + 1, instant, winter)
   pattern.is_latest_year(seasons.ends, year - 1, instant, summer)
-  pattern.is_latest_year(seasons.ends, year, instant, summer)
   pattern.is_latest_year(seasons.ends, year + 1, instant, summer)
 }

@@ -80,10 +80,7 @@ proof fn has_its_offsets(actual: Timeline, from: Int, periods: [Period], count: 
 
   decreases count
 
-  if count > 0 {
-    has_its_offsets(actual, from, periods, count - 1, offset)
-    prove actual.shows(periods[count - 1].span.from) == periods[count - 1].offset
-  }
+  if count > 0 { has_its_offsets(actual, from, periods, count - 1, offset) }
 }
 
 proof fn has_its_changes(
@@ -108,12 +105,7 @@ proof fn has_its_changes(
   decreases count
 
   if count > 0 {
-    start = periods[count - 1].span.from
     has_its_changes(actual, from, periods, count - 1, before, after, switch)
-    prove start == timeline.end_of(periods, count - 1, from)
-    prove actual.shows(start) == periods[count - 1].offset
-    prove if count > 1 { actual.shows(start - 1) == periods[count - 2].offset }
-    prove every instant in start + 1..until { actual.shows(instant - 1) == actual.shows(instant) }
   }
 }
 
