@@ -118,6 +118,11 @@ test "a range that the table doesn't cover is refused" with scenarios {
   expect_refusal(each("--from 2019", "--from 2031", "--to 2019", "--to 2031"), japan, 2, message)
 }
 
+test "a range that one table doesn't cover stops every report" with scenarios {
+  message = "Short: --from and --to have to be within the table's years, 2025 to 2025"
+  expect_refusal("--from 2022", japan + "region Short\nyears 2025 2025\noffset +01:00", 2, message)
+}
+
 test "a backward range is refused" with scenarios {
   with_tool(() => {
     outcome = run_command("--from 2025 --to 2024 japan")

@@ -80,7 +80,7 @@ spec fn are_its_rows(timeline: Timeline, rows: [Line], span: Span) -> Bool {
     })
     and every i, change in changes {
       (any row in rows { row.states(change) })
-        and span.has(change.at)
+        and span.from <= change.at < span.until
         and change.offset != if i == 0 { timeline.initial } else { changes[i - 1].offset }
     }
 }

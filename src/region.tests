@@ -71,6 +71,11 @@ test "a fraction of a second is refused however small it is, unless it's zero" {
     == parse_regions(heading + "2024-03-31T01:00:00{zone} +02:00")
 }
 
+test "a change may be at the first or the last second of the table's years" {
+  rows = "2024-01-01T00:00:00Z +02:00\n2024-12-31T23:59:59Z +01:00"
+  expect parse_regions(heading + rows)[0].timeline.changes.size == 2
+}
+
 type Wait = Int where 1 <= it <= 100_000_000
 
 test "a table reads back to the second" (first: time.Year, steps: List<(Wait, Offset)>) {

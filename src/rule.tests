@@ -65,3 +65,14 @@ test "switches that are accepted take turns for a whole cycle of the calendar" (
     expect changes[i - 1].at < changes[i].at and changes[i - 1].offset != changes[i].offset
   }
 }
+
+test "a constant rule is the most usual, and a rule's two switches count equally" {
+  plain = Seasons.of(central_europe, last_sunday(3, 2), last_sunday(10, 3))
+  odd_start = Seasons.of(central_europe, on_date(3, 1, 0), last_sunday(10, 3))
+  odd_end = Seasons.of(central_europe, last_sunday(3, 2), on_date(10, 1, 0))
+  ranks = [plain, odd_start, odd_end].map(seasons => {
+    Rule.seasonal(seasons else panic("the switches take turns")).oddness()
+  })
+
+  expect Rule.constant(0).oddness() < ranks[0] < ranks[1] and ranks[1] == ranks[2]
+}

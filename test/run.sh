@@ -29,6 +29,11 @@ expect_exit 0 "$PROGRAM" in
 expect_text out 'from the last Sunday of March at 02:00'
 expect_text out 'Exceptions: none'
 
+if [ -w /dev/full ]; then
+  expect_exit 3 sh -c '"$PROGRAM" in > /dev/full'
+  expect_text err 'the report is incomplete'
+fi
+
 echo 'next spring' >> in
 expect_exit 1 "$PROGRAM" < in
 expect_text err 'line 6: expected a time and the new offset'
