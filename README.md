@@ -55,15 +55,39 @@ An offset may have seconds, as in `-00:44:30`. All of the tz database from 1800 
 with centuries of random changes among several offsets.
 
 ## What's proved, and what's only tested
-**Proved,** given the table's changes and the changes that the chosen rule predicts:
-- With its exceptions, the rule gives the table's offset at every second of the range.
-- No exception covers a second at which the rule was right, and none is split in two.
-- The rule is right at every second before the disagreement that's found, and wrong at it.
-- Each equally good rule that the search finds is kept for the report, with the soonest first.
+The proofs run from a table's rows to the findings that the report prints, which `examine` in
+src/findings.stet gathers. Most of the lemmas are in src/proofs/.
+
+**Proved,** for every run that ends without a panic:
+- A table's changes are exactly its rows, and no row is dropped or given to another region. An
+  accepted table has no repeated region, no two changes at one instant, no change outside its years
+  and none that leaves the offset as it was. If one table is refused, no report is printed.
+- A rule's switches fall where their patterns say in the Gregorian calendar, and take turns in every
+  year. The rule changes the clock at those switches and at no other time.
+- With its exceptions, the rule gives the table's offset at every second of the range. No exception
+  covers a second at which the rule was right, and none is split in two.
+- No rule that takes part needs fewer exceptions, including those that the search skips. NOTES.md
+  says which rules take part, and what counts as one exception.
+- The equally good rules are exactly the others that need as few, and each is found once. None of
+  them beats the chosen rule on the tie-breaks in NOTES.md.
+- Each one's date is the first instant, after the range and from today on, at which it sets the
+  clock differently from the chosen rule. The soonest comes first.
+- The rule alone is right until the first disagreement, and wrong at it. The same goes for the
+  instant at which "Stays right" ends. If there's no such instant, it's right to the table's end.
+- The rule is marked for the warning exactly if it's wrong at some second of the last year fitted.
 
 **Only tested:**
-- Reading a table, working out a rule's changes, and printing the report. A script plays a router
-  for every real zone, with the printed TZ string and exceptions and the system's C library.
-- That the search finds the fewest exceptions and every equally good rule. It's compared with a
-  slow, plain model on real and invented tables.
-- The date on which an equally good rule first differs.
+- Splitting the input into lines, dropping comments, reading a table's three heading lines, refusing
+  a fraction of a second, and that a correct table is accepted. A row's time and offset mean what
+  Stet's standard library reads them as.
+- Passing the options and today's date on to `examine`.
+- Which of two patterns is the more usual, and that years outside the range don't decide between
+  rules that the tie-breaks leave level.
+- Printing the findings, including the rule's words, its TZ string and the count of days. Tests read
+  the report back, and try every pattern as words and as a TZ string. A script plays a router for
+  every real zone, with the printed TZ string and exceptions and the system's C library.
+- That a run ends, and doesn't panic. The search is also compared with a slow, plain model, on real
+  tables and on invented ones with several laws and offsets.
+
+**Checked on every run,** with a panic in place of a wrong answer: that no number overflows, and
+that each equally good rule does differ from the chosen one within the calendar's 400-year cycle.
