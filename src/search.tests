@@ -95,13 +95,13 @@ test "years outside the range don't affect the choice, or the order of its rival
   expect fit(whole.timeline, Years { first, last }.span()) == fit_real(name, first, last)
 }
 
-test "a change at the range's very first second suggests no switch, but one just after it does" {
-  (second, needed) = each((0, 1), (1, 0))
+test "a change at the range's very first second suggests a switch, like one just after it" {
+  second = each(0, 1)
   found = fit_table("2024 2024", "+01:00", [
     "2024-01-01T00:00:0{second}Z +02:00",
     "2024-06-01T00:00:00Z +01:00",
   ])
-  expect found.exceptions.size == needed
+  expect found.exceptions.is_empty()
 }
 
 fn Rule.plain(self) -> PlainRule {
