@@ -93,9 +93,14 @@ fn offset_at(events: [Event], instant: Int) -> Int {
   events.last_where(event => event.at <= instant)?.offset else panic("the events begin too late")
 }
 
+// The range's first instant, and each later one at which either clock changes.
+fn instants_in(rule: [Event], truth: [Event], from: Int, until: Int) -> List<Int> {
+  [from] + (rule + truth).map(event => event.at).filter(at => from < at < until).sorted()
+}
+
 // Looks at each instant at which either clock changes, and counts where an exception has to begin.
 fn score_of(rule: [Event], truth: [Event], from: Int, until: Int) -> Score {
-  instants = (rule + truth).map(event => event.at).filter(at => from <= at < until).sorted()
+  instants = instants_in(rule, truth, from, until)
   var score = Score { exceptions: 0, right_since: from, seconds_wrong: 0 }, in_force: Int? = none
   for i, instant in instants {
     wanted = offset_at(truth, instant)
@@ -117,13 +122,10 @@ pub fn plain_fit(region: Region) -> PlainFit {
   last = region.years.last
   from = date(first, 1, 1).start_of_day().seconds()
   until = date(last + 1, 1, 1).start_of_day().seconds()
-  var truth: List<Event> = [Event { at: from, offset: region.timeline.initial }]
-  for change in region.timeline.changes {
-    if change.at == from { truth.clear() }
-    truth.push(Event { at: change.at, offset: change.offset })
-  }
+  truth = [Event { at: Int.min_value(), offset: region.timeline.initial }]
+    + region.timeline.changes.map(change => Event { at: change.at, offset: change.offset })
 
-  offsets = Set.of(truth.map(event => event.offset)).keys()
+  offsets = Set.of(instants_in([], truth, from, until).map(at => offset_at(truth, at))).keys()
   var rules = offsets.map(offset => PlainRule { winter: offset, summer: offset, switches: none })
   for winter in offsets {
     for summer in offsets.filter(offset => offset > winter) {

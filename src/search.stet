@@ -32,7 +32,7 @@ pub spec fn matches_a_change(
   actual: Timeline,
   span: Span,
 ) -> Bool {
-  not switch.pattern.is_alias() and any instant in span.from + 1..span.until {
+  not switch.pattern.is_alias() and any instant in span.from..span.until {
     actual.shows(instant - 1) == before
       and actual.shows(instant) == after
       and switch.comes_at(instant, before)

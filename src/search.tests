@@ -240,6 +240,35 @@ test "agrees with the model on tables with several laws and offsets" (eras: Eras
   expect_same_as_model(region_of_eras(eras))
 }
 
+type SampleYear = Int where 1990 <= it <= 2020
+
+// One of the law's changes is on an edge of the range, or a second from it.
+test "a table that keeps to a law needs no exceptions, wherever its range begins and ends" (
+  offsets: Offsets,
+  other: Switch,
+  year: SampleYear,
+  choice: u8,
+) {
+  set_time_limit(120s)
+  years = Years { first: year, last: year }
+  span = years.span()
+  is_forward = each(false, true)
+  at = each(span.from, span.from + 1, span.until - 1)
+  switches = switches_at(at, if is_forward { offsets.winter } else { offsets.summer })
+  on_edge = switches[Int(choice) % switches.size]
+  (begins, ends) = if is_forward { (on_edge, other) } else { (other, on_edge) }
+  law = Rule.seasonal(Seasons.of(offsets, begins, ends) else return)
+
+  whole = law.timeline(Span { from: span.from - 1, until: span.until })
+  region = region_of(years, whole.offset_at(span.from - 1), whole.changes)
+  found = fit(region.timeline, span)
+  if region.timeline.changes.size >= 2 { expect found.exceptions.is_empty() }
+  expect_same_as_model(region)
+
+  // It makes no difference if the range is part of a longer table.
+  expect fit(whole, span) == found
+}
+
 fn expect_bound_holds(region: Region) {
   span = region.years.span()
   periods = region.timeline.periods(span)
