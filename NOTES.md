@@ -6,9 +6,7 @@
   summer. One long exception can't cover several skipped summers, or a rule that was abolished
   years ago would keep winning.
 - **Which rules take part?** A constant offset, or two offsets with a yearly switch each way. Each
-  switch has to match at least one supplied change exactly, so that no date is invented. A change
-  at the range's very first second can't be that match, since the offset before it belongs to a year
-  outside the range. That can cost an exception, which starting a year earlier may save.
+  switch has to match at least one supplied change exactly, so that no date is invented.
 - **Who states the range?** The table does, in whole UTC years, and it's taken to list every change
   in them. The command line can narrow it.
 - **What is "a coming year"?** Any time from the range's end, or from midnight UTC today if that's
@@ -32,7 +30,8 @@
   that's wrong for the fewest seconds, and then the one with the most usual patterns. A constant
   offset is the most usual, then a last weekday, a first to fourth weekday, a fixed date, and a
   weekday on or after any other date. A rule's two switches count equally.
-- Years outside `--from` and `--to` never affect the choice, even to break a tie.
+- Years outside `--from` and `--to` never affect the choice, even to break a tie. A change at
+  the range's very first second is inside it, along with the offset that it leaves.
 - `--from` and `--to` have to be within every table's years, or no region gets a report.
 - The first disagreement is counted from the start of the range, so it may be in the past. "Stays
   right" is counted from midnight UTC today, or from the start of the range if that's later.

@@ -48,24 +48,31 @@ pub fn Bound.fewest_exceptions(self, matched_changes: Int) -> Int {
   @foreign_periods + ends.ceil_div(2)
 }
 
-// How many of the changes from `before` to `after`, among the first `count` periods, a switch
-// makes.
-pub spec fn matches(periods: [Period], count: Int, before: Int, after: Int, switch: Switch) -> Int {
+// How many of the first `count` periods begin with a change from `before` to `after` that the
+// switch makes.
+pub spec fn matches(
+  actual: Timeline,
+  periods: [Period],
+  count: Int,
+  before: Int,
+  after: Int,
+  switch: Switch,
+) -> Int {
   decreases count
   claim 0 <= result <= max(count, 0)
 
-  if count < 2 or count > periods.size { return 0 }
+  if count < 1 or count > periods.size { return 0 }
   period = periods[count - 1]
-  is_match = periods[count - 2].offset == before
+  is_match = actual.shows(period.span.from - 1) == before
     and period.offset == after
     and switch.comes_at(period.span.from, before)
-  matches(periods, count - 1, before, after, switch) + Int(is_match)
+  matches(actual, periods, count - 1, before, after, switch) + Int(is_match)
 }
 
-pub spec fn rule_matches(periods: [Period], count: Int, seasons: Seasons) -> Int {
+pub spec fn rule_matches(actual: Timeline, periods: [Period], count: Int, seasons: Seasons) -> Int {
   offsets = seasons.offsets
-  matches(periods, count, offsets.winter, offsets.summer, seasons.begins)
-    + matches(periods, count, offsets.summer, offsets.winter, seasons.ends)
+  matches(actual, periods, count, offsets.winter, offsets.summer, seasons.begins)
+    + matches(actual, periods, count, offsets.summer, offsets.winter, seasons.ends)
 }
 
 // The bound never rules out a rule's real count, so the search can't skip a winner or a tie.
@@ -78,7 +85,7 @@ pub proof fn is_never_too_high(
   matched_changes: Int,
 ) {
   require actual.is_cut_into(periods, span), bound.is_for(periods, seasons.offsets)
-  require matched_changes >= rule_matches(periods, periods.size, seasons)
+  require matched_changes >= rule_matches(actual, periods, periods.size, seasons)
   claim bound.allows(
     Rule.seasonal(seasons).score(actual, span.from, span.until).exceptions,
     matched_changes,

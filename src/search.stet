@@ -124,21 +124,23 @@ fn find_leaders(actual: Timeline, span: Span) -> Leaders {
     leaders.consider(:constant(offset), actual, span)
   }
 
-  prove every rule: Rule { takes_part(rule, actual, span) == is_listed(rule, periods) } by {
+  prove every rule: Rule {
+    takes_part(rule, actual, span) == is_listed(rule, actual, periods)
+  } by {
     takes_part_if_listed(rule, actual, span, periods)
   }
 
   prove every offset: Offset {
-    all_offsets.has(offset) == is_listed(:constant(offset), periods)
+    all_offsets.has(offset) == is_listed(:constant(offset), actual, periods)
   }
 
-  candidates = find_candidates(periods)
+  candidates = find_candidates(actual, periods)
   for (winter, summer), begins in candidates {
     invariant leaders.are_scored(actual, span)
     invariant every rule: Rule {
       is_to_come =
         rule is :seasonal(seasons) and _rest.has((seasons.offsets.winter, seasons.offsets.summer))
-      leaders.stands(rule, is_listed(rule, periods) and not is_to_come, actual, span)
+      leaders.stands(rule, is_listed(rule, actual, periods) and not is_to_come, actual, span)
     }
 
     if winter >= summer { continue }
@@ -153,14 +155,14 @@ fn find_leaders(actual: Timeline, span: Span) -> Leaders {
 data Candidate { switch: Switch, matches: Int }
 
 // Groups the candidates by the offsets before and after them, with the most matches first.
-fn find_candidates(periods: [Period]) -> Map<(Offset, Offset), List<Candidate>> {
+fn find_candidates(actual: Timeline, periods: [Period]) -> Map<(Offset, Offset), List<Candidate>> {
   claim every before: Offset {
     every after: Offset {
-      are_candidates(result.get((before, after)) else [], periods, before, after)
+      are_candidates(result.get((before, after)) else [], actual, periods, before, after)
     }
   }
 
-  counts = count_matches(periods)
+  counts = count_matches(actual, periods)
   var groups = Map<(Offset, Offset), List<Candidate>>()
   for (before, after, switch), count in counts {
     invariant every offsets, group in groups {
@@ -183,22 +185,24 @@ fn find_candidates(periods: [Period]) -> Map<(Offset, Offset), List<Candidate>> 
 }
 
 // Counts the changes that each switch matches, by the offsets before and after it.
-fn count_matches(periods: [Period]) -> Map<(Offset, Offset, Switch), Int> {
+fn count_matches(actual: Timeline, periods: [Period]) -> Map<(Offset, Offset, Switch), Int> {
   claim every key: (Offset, Offset, Switch) {
-    is_counted(result.get(key), periods, periods.size, key)
+    is_counted(result.get(key), actual, periods, periods.size, key)
   }
 
   var counts = Map<(Offset, Offset, Switch), Int>()
-  for i in 1..periods.size {
-    invariant every key: (Offset, Offset, Switch) { is_counted(counts.get(key), periods, i, key) }
+  for i, after in periods {
+    invariant every key: (Offset, Offset, Switch) {
+      is_counted(counts.get(key), actual, periods, i, key)
+    }
 
-    before = periods[i - 1].offset
-    after = periods[i]
+    // The first period may begin with no change, but no rule switches between equal offsets.
+    before = actual.offset_at(after.span.from - 1)
     switches = switches_at(after.span.from, before)
     for j, switch in switches {
       invariant every key: (Offset, Offset, Switch) {
         is_done = key.0 == before and key.1 == after.offset and switches[..j].has(key.2)
-        is_counted(counts.get(key), periods, i + Int(is_done), key)
+        is_counted(counts.get(key), actual, periods, i + Int(is_done), key)
       }
 
       counts.increment((before, after.offset, switch))
@@ -240,15 +244,21 @@ fn Leaders.consider_seasons(
   span: Span,
 ) {
   proved require actual.is_cut_into(periods, span) and @are_scored(actual, span)
-  proved require are_candidates(begins, periods, offsets.winter, offsets.summer)
-  proved require are_candidates(ends, periods, offsets.summer, offsets.winter)
+  proved require are_candidates(begins, actual, periods, offsets.winter, offsets.summer)
+  proved require are_candidates(ends, actual, periods, offsets.summer, offsets.winter)
   proved require every rule: Rule {
     if has_offsets(rule, offsets) { @stands(rule, false, actual, span) }
   }
 
   claim @are_scored(actual, span)
   claim every rule: Rule {
-    @follow(old self, rule, has_offsets(rule, offsets) and is_listed(rule, periods), actual, span)
+    @follow(
+      old self,
+      rule,
+      has_offsets(rule, offsets) and is_listed(rule, actual, periods),
+      actual,
+      span,
+    )
   }
 
   bound = Bound(periods, offsets)

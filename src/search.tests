@@ -272,7 +272,7 @@ test "a table that keeps to a law needs no exceptions, wherever its range begins
 fn expect_bound_holds(region: Region) {
   span = region.years.span()
   periods = region.timeline.periods(span)
-  candidates = find_candidates(periods)
+  candidates = find_candidates(region.timeline, periods)
   for (winter, summer), begins in candidates {
     if winter >= summer { continue }
     offsets = Offsets { winter, summer }

@@ -144,7 +144,7 @@ proof fn holds_so_far(
 
   spec until = end_of(periods, count, from)
   spec counted = tally(periods, count, seasons.offsets)
-  spec matched = rule_matches(periods, count, seasons)
+  spec matched = rule_matches(actual, periods, count, seasons)
   spec spare = ends_seen(seasons, actual, from, until)
     - 2 * counted.foreign_periods
     - (counted.table_changes - matched)

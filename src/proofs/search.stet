@@ -1,25 +1,29 @@
 part of search
 
 spec fn is_candidate(
+  actual: Timeline,
   periods: [Period],
   count: Int,
   before: Int,
   after: Int,
   switch: Switch,
 ) -> Bool {
-  not switch.pattern.is_alias() and matches(periods, count, before, after, switch) > 0
+  not switch.pattern.is_alias() and matches(actual, periods, count, before, after, switch) > 0
 }
 
 // A count that's too high would only slow the search, but one that's too low could skip a winner.
 spec fn is_counted(
   counted: Int?,
+  actual: Timeline,
   periods: [Period],
   count: Int,
   key: (Offset, Offset, Switch),
 ) -> Bool {
   (before, after, switch) = key
-  (counted is not none) == is_candidate(periods, count, before, after, switch)
-    and if counted is some(number) { number >= matches(periods, count, before, after, switch) }
+  (counted is not none) == is_candidate(actual, periods, count, before, after, switch)
+    and if counted is some(number) {
+      number >= matches(actual, periods, count, before, after, switch)
+    }
 }
 
 // The switch is among the first `count` of the group.
@@ -27,13 +31,20 @@ spec fn lists(group: [Candidate], count: Int, switch: Switch) -> Bool {
   any i in 0..min(count, group.size) { group[i].switch == switch }
 }
 
-spec fn are_candidates(group: [Candidate], periods: [Period], before: Int, after: Int) -> Bool {
+spec fn are_candidates(
+  group: [Candidate],
+  actual: Timeline,
+  periods: [Period],
+  before: Int,
+  after: Int,
+) -> Bool {
   group.all_distinct(candidate => candidate.switch)
     and (every switch: Switch {
-      lists(group, group.size, switch) == is_candidate(periods, periods.size, before, after, switch)
+      lists(group, group.size, switch)
+        == is_candidate(actual, periods, periods.size, before, after, switch)
     })
     and (every candidate in group {
-      candidate.matches >= matches(periods, periods.size, before, after, candidate.switch)
+      candidate.matches >= matches(actual, periods, periods.size, before, after, candidate.switch)
     })
     and every later in 0..group.size {
       every earlier in 0..later { group[earlier].matches >= group[later].matches }
@@ -41,20 +52,22 @@ spec fn are_candidates(group: [Candidate], periods: [Period], before: Int, after
 }
 
 // `takes_part`, in terms of the table's periods.
-spec fn is_listed(rule: Rule, periods: [Period]) -> Bool {
+spec fn is_listed(rule: Rule, actual: Timeline, periods: [Period]) -> Bool {
   match rule {
     :constant(offset) => any period in periods { period.offset == offset }
     :seasonal(seasons) => {
       offsets = seasons.offsets
-      is_candidate(periods, periods.size, offsets.winter, offsets.summer, seasons.begins)
-        and is_candidate(periods, periods.size, offsets.summer, offsets.winter, seasons.ends)
+      is_candidate(actual, periods, periods.size, offsets.winter, offsets.summer, seasons.begins)
+        and is_candidate(
+          actual, periods, periods.size, offsets.summer, offsets.winter, seasons.ends,
+        )
     }
   }
 }
 
 proof fn takes_part_if_listed(rule: Rule, actual: Timeline, span: Span, periods: [Period]) {
   require actual.is_cut_into(periods, span)
-  claim takes_part(rule, actual, span) == is_listed(rule, periods)
+  claim takes_part(rule, actual, span) == is_listed(rule, actual, periods)
 
   match rule {
     :constant(offset) => has_its_offsets(actual, span.from, periods, periods.size, offset)
@@ -96,7 +109,7 @@ proof fn has_its_changes(
 
   spec until = timeline.end_of(periods, count, from)
   claim until >= from + count
-  claim (matches(periods, count, before, after, switch) > 0) == any instant in from + 1..until {
+  claim (matches(actual, periods, count, before, after, switch) > 0) == any instant in from..until {
     actual.shows(instant - 1) == before
       and actual.shows(instant) == after
       and switch.comes_at(instant, before)
@@ -142,8 +155,9 @@ proof fn later_ends_meet_bound(
   span: Span,
 ) {
   require actual.is_cut_into(periods, span), bound.is_for(periods, offsets)
-  require are_candidates(begins, periods, offsets.winter, offsets.summer), 0 <= i < begins.size
-  require are_candidates(ends, periods, offsets.summer, offsets.winter), 0 <= j < ends.size
+  require are_candidates(begins, actual, periods, offsets.winter, offsets.summer),
+    0 <= i < begins.size
+  require are_candidates(ends, actual, periods, offsets.summer, offsets.winter), 0 <= j < ends.size
 
   spec matched = begins[i].matches + ends[j].matches
   claim every rule: Rule {
