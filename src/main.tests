@@ -142,6 +142,12 @@ test "a mistake in one table stops every report" with scenarios {
   expect_refusal("", japan + "region\n", 1, message)
 }
 
+test "rows that end with a lone CR don't vanish into the comment above them" with scenarios {
+  rows = "# Announced.\r2028-03-31T15:00:00Z +10:00\r2028-09-30T14:00:00Z +09:00\r"
+  message = "line 4: this line has a line break other than LF or CR LF"
+  expect_refusal("", japan + rows, 1, message)
+}
+
 test "a missing file is refused" with scenarios {
   expect_refusal("x", "", 2, "\"x\": no such file or folder")
 }
