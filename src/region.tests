@@ -25,6 +25,39 @@ test "reads comments, local times, unsorted rows and several regions" {
   expect japan.name == "Japan" and japan.timeline == Timeline(32_400)
 }
 
+// All that Unicode counts as the end of a line.
+table LineBreak       | text: Str {
+  lf                  | "\n"
+  cr_lf               | "\r\n"
+  cr                  | "\r"
+  vertical_tab        | "\u{b}"
+  form_feed           | "\u{c}"
+  next_line           | "\u{85}"
+  line_separator      | "\u{2028}"
+  paragraph_separator | "\u{2029}"
+}
+
+test "however its lines end, a table is read whole or refused" {
+  usual = each(LineBreak.lf, LineBreak.cr_lf)
+  odd = each(LineBreak.all)
+  lines = two_tables.lines()
+  first_odd = each(0..lines.size)
+  last_odd = each(first_odd, lines.size)
+  comment = each("", " # Checked.")
+  var input = ""
+  for i, line in lines {
+    ending = if first_odd <= i <= last_odd { odd } else { usual }
+    input.add("{line}{comment}{ending.text}")
+  }
+
+  regions = parse_regions(input) catch _ {
+    expect odd is not :lf | :cr_lf
+    return
+  }
+
+  expect regions == parse_regions(two_tables)
+}
+
 fn expect_mistake(input: [u8], line_number: Int, problem: Problem) {
   _ = parse_regions(input) catch found {
     expect found == Mistake { line_number, problem }
