@@ -40,3 +40,5 @@
 - There's no TZ string for a rule whose switch can cross New Year, by UTC or by local time.
 - A table is refused for a repeated region, two changes at one instant, a change outside its years,
   a fraction of a second, or a change that leaves the offset as it was.
+- Lines end with LF or CR LF. Any other line break within a line is refused, even in a comment,
+  where it could hide rows.

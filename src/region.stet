@@ -29,6 +29,7 @@ pub data Region { name: Text, years: Years, timeline: Timeline }
 
 pub table Problem    | message: Str {
   not_utf8           | "this isn't UTF-8 text"
+  odd_line_break     | "this line has a line break other than LF or CR LF"
   expected_region    | "expected a region, such as \"region Europe/Berlin\""
   expected_years     | "expected the first and last year, such as \"years 2020 2027\""
   expected_offset    | "expected the offset as the first year begins, such as \"offset +01:00\""
@@ -53,11 +54,21 @@ fn meaningful_lines(input: [u8]) -> (List<Line>, Line) {
   for bytes in input.split('\n') {
     number += 1
     text = bytes.utf8() else fail Mistake { line_number: number, problem: :not_utf8 }
-    (before_comment, _) = text.trim_prefix("\u{feff}").cut('#')
+    whole_line = text.trim_prefix("\u{feff}").trim()
+    if has_line_break(whole_line) {
+      fail Mistake { line_number: number, problem: :odd_line_break }
+    }
+
+    (before_comment, _) = whole_line.cut('#')
     if not before_comment.is_blank() { lines.push(Line { number, text: before_comment.trim() }) }
   }
 
   (lines, Line { number, text: "" })
+}
+
+// An editor may start a new line at any of these, so a comment mustn't run on past one.
+fn has_line_break(text: Str) -> Bool {
+  text.chars.any(char => char is '\r' | '\u{b}' | '\u{c}' | '\u{85}' | '\u{2028}' | '\u{2029}')
 }
 
 // The row is an RFC 3339 time and an offset, and they are this change's.

@@ -58,6 +58,11 @@ test "however its lines end, a table is read whole or refused" {
   expect regions == parse_regions(two_tables)
 }
 
+test "a spare CR or a page break between lines does no harm" {
+  ending = each("\r\r\n", "\n\r", "\n\u{c}\n")
+  expect parse_regions(two_tables.replace("\n", ending)) == parse_regions(two_tables)
+}
+
 fn expect_mistake(input: [u8], line_number: Int, problem: Problem) {
   _ = parse_regions(input) catch found {
     expect found == Mistake { line_number, problem }
