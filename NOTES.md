@@ -42,3 +42,4 @@
   a fraction of a second, or a change that leaves the offset as it was.
 - Lines end with LF or CR LF. Any other line break within a line is refused, even in a comment,
   where it could hide rows.
+- A change at a leap second, 23:59:60 UTC, is taken to be at the midnight that follows.

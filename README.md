@@ -47,12 +47,14 @@ region Europe/Berlin
 years 2024 2024                   # The table lists every change in these years, by UTC.
 offset +01:00                     # The offset as the first year begins.
 2024-03-31T01:00:00Z +02:00       # When the clock changed, and its new offset.
-2024-10-27T03:00:00+02:00 +01:00  # Any RFC 3339 time will do, and rows may be in any order.
+2024-10-27T03:00:00+02:00 +01:00  # A time may be local, and rows may be in any order.
 ```
 
-An offset may have seconds, as in `-00:44:30`. All of the tz database from 1800 to 2100 takes about
-0.1 s. Tables unlike any real one can take a minute or more, such as one with a change every day, or
-with centuries of random changes among several offsets.
+A time is written as in RFC 3339, with a `T` and not a space after the date. An offset may have
+seconds, as in `-00:44:30`. A `#` begins a comment anywhere, even in a region's name.
+
+All of the tz database from 1800 to 2100 takes about 0.1 s. Tables unlike any real one can take far
+longer: 400 random changes among three offsets take about 20 s, and more take much longer still.
 
 ## What's proved, and what's only tested
 The proofs run from a table's rows to the findings that the report prints, which `examine` in

@@ -88,6 +88,7 @@ test "a mistake in the heading is refused, with its line" {
 test "a mistake in a change is refused, with its line" {
   expect_mistake(heading + "2024-03-31T01:00:00Z", 4, :expected_change)
   expect_mistake(heading + "2024-03-31T01:00:00 +02:00", 4, :expected_change)
+  expect_mistake(heading + "2024-03-31 01:00:00Z +02:00", 4, :expected_change)
   expect_mistake(heading + "2024-02-30T01:00:00Z +02:00", 4, :expected_change)
   expect_mistake(heading + "2024-03-31T01:00:00Z +24:00", 4, :expected_change)
   expect_mistake(heading + "2024-03-31T01:00:00.5Z +02:00", 4, :fraction_of_second)
@@ -112,6 +113,15 @@ test "a fraction of a second is refused however small it is, unless it's zero" {
 test "a change may be at the first or the last second of the table's years" {
   rows = "2024-01-01T00:00:00Z +02:00\n2024-12-31T23:59:59Z +01:00"
   expect parse_regions(heading + rows)[0].timeline.changes.size == 2
+}
+
+test "a change at a leap second is at the next midnight" {
+  expect parse_regions(heading + "2024-06-30T23:59:60Z +02:00")
+    == parse_regions(heading + "2024-07-01T00:00:00Z +02:00")
+}
+
+test "a comment may begin inside a region's name" {
+  expect parse_regions(heading.replace("Test", "Site#1"))[0].name == "Site"
 }
 
 type Wait = Int where 1 <= it <= 100_000_000
