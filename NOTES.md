@@ -7,6 +7,16 @@
   years ago would keep winning.
 - **Which rules take part?** A constant offset, or two offsets with a yearly switch each way. Each
   switch has to match at least one supplied change exactly, so that no date is invented.
+- **May a switch match a change that comes from a third offset?** Here it has to match both of the
+  change's offsets, so a rule with fewer exceptions can be passed over. Ten years that each go
+  through three offsets get 20 exceptions where 10 would do, and America/Indiana/Winamac in 2007
+  gets 2 where 1 would. But allowing it would give a yearly summer to a place that only moved its
+  clocks twice, such as Asia/Colombo in 1996.
+- **Should old years be able to outvote today's law?** Here every exception in the range counts the
+  same, as the spec says. So Asia/Jerusalem from 2000 to 2027 gets the Friday on or after March 24,
+  though the law has said March 23 since 2013. That's a week late in 2029, and there's no warning,
+  since it's right in 2027 and has no tie. `--from 2013` finds the law. The report could also warn
+  whenever the latest years alone would choose another rule.
 - **Who states the range?** The table does, in whole UTC years, and it's taken to list every change
   in them. The command line can narrow it.
 - **What is "a coming year"?** Any time from the range's end, or from midnight UTC today if that's

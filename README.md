@@ -30,6 +30,9 @@ is what the local clock shows as it's about to change. A router uses an exceptio
 "from" up to, but not including, its "until", and follows the rule at all other times. "First
 disagreement" and "Stays right" are about the rule alone, without its exceptions.
 
+Years under an earlier law count as much as recent ones, and can tip the choice to a rule that's a
+day off today's law, with no warning. If you know when the law last changed, give that to `--from`.
+
 | Option | Meaning |
 |-|-|
 | `--from YEAR`, `--to YEAR` | Fit only these years. The table's later years still show how long the rule stays right. |
@@ -68,8 +71,9 @@ src/findings.stet gathers. Most of the lemmas are in src/proofs/.
   year. The rule changes the clock at those switches and at no other time.
 - With its exceptions, the rule gives the table's offset at every second of the range. No exception
   covers a second at which the rule was right, and none is split in two.
-- No rule that takes part needs fewer exceptions, including those that the search skips. NOTES.md
-  says which rules take part, and what counts as one exception.
+- No rule that takes part needs fewer exceptions, including those that the search skips. A rule with
+  summer time takes part if each of its switches matches a change between its two offsets. NOTES.md
+  has the details, and says what counts as one exception.
 - The equally good rules are exactly the others that need as few, and each is found once. None of
   them beats the chosen rule on the tie-breaks in NOTES.md.
 - Each one's date is the first instant, after the range and from today on, at which it sets the

@@ -87,6 +87,19 @@ test "a numbered weekday is more usual than a date, and a date than a weekday af
     == ["the second Wednesday of April", "April 10", "the first Wednesday on or after April 4"]
 }
 
+test "a change from a third offset suggests no switch" {
+  // The clocks went from -06:00 to -04:00 in March, and to -05:00 in November.
+  expect fit_real("America/Indiana/Winamac", 2007, 2007).summary()
+    == "-18000; 2 exceptions, 2 rivals"
+}
+
+test "years under an earlier law count as much as recent ones" {
+  (first, day) = each((2000, 24), (2013, 23))
+  expect fit_real("Asia/Jerusalem", first, 2027)
+    .summary()
+    .starts_with("the first Friday on or after March {day} at 02:00")
+}
+
 test "years outside the range don't affect the choice, or the order of its rivals" {
   name = each("Europe/Berlin", "America/Santiago", "Africa/Cairo", "America/Caracas")
   first = each(2006..2018)
