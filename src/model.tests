@@ -3,6 +3,7 @@ import time
 import ./calendar { Weekday }
 import ./pattern { MonthDay, Pattern, Switch }
 import ./region { Region }
+import ./rule { Rule }
 
 // A constant rule has the same offset in both seasons, and no switches.
 pub data PlainRule { winter: Int, summer: Int, switches: (Switch, Switch)? }
@@ -13,6 +14,17 @@ pub data PlainFit { exception_count: Int, rules: List<PlainRule>, favorites: Lis
 data Score { exceptions: Int, right_since: Int, seconds_wrong: Int }
 
 data Event { at: Int, offset: Int }
+
+pub fn plain_rule(rule: Rule) -> PlainRule {
+  match rule {
+    :constant(offset) => PlainRule { winter: offset, summer: offset, switches: none }
+    :seasonal(seasons) => PlainRule {
+      winter: seasons.offsets.winter,
+      summer: seasons.offsets.summer,
+      switches: (seasons.begins, seasons.ends),
+    }
+  }
+}
 
 fn date(year: Int, month: Int, day: Int) -> time.Date {
   time.Date.of(year, month, day) else panic("there's no such date")
