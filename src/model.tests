@@ -1,9 +1,11 @@
-// A slow, plain version of the search, written from NOTES.md. It shares only types with the code.
+// A slow, plain version of the search and of the current years, written from their rules. It shares
+// only types with the code.
 import time
 import ./calendar { Weekday }
 import ./pattern { MonthDay, Pattern, Switch }
-import ./region { Region }
+import ./region { Region, Years }
 import ./rule { Rule }
+import ./timeline { Timeline }
 
 // A constant rule has the same offset in both seasons, and no switches.
 pub data PlainRule { winter: Int, summer: Int, switches: (Switch, Switch)? }
@@ -129,13 +131,17 @@ fn score_of(rule: [Event], truth: [Event], from: Int, until: Int) -> Score {
   score
 }
 
+fn events_of(region: Region) -> List<Event> {
+  [Event { at: Int.min_value(), offset: region.timeline.initial }]
+    + region.timeline.changes.map(change => Event { at: change.at, offset: change.offset })
+}
+
 pub fn plain_fit(region: Region) -> PlainFit {
   first = region.years.first
   last = region.years.last
   from = date(first, 1, 1).start_of_day().seconds()
   until = date(last + 1, 1, 1).start_of_day().seconds()
-  truth = [Event { at: Int.min_value(), offset: region.timeline.initial }]
-    + region.timeline.changes.map(change => Event { at: change.at, offset: change.offset })
+  truth = events_of(region)
 
   offsets = Set.of(instants_in([], truth, from, until).map(at => offset_at(truth, at))).keys()
   var rules = offsets.map(offset => PlainRule { winter: offset, summer: offset, switches: none })
@@ -163,4 +169,53 @@ pub fn plain_fit(region: Region) -> PlainFit {
     rules: tied.map(((rule, _)) => rule),
     favorites: tied.filter(((_, score)) => score == best).map(((rule, _)) => rule),
   }
+}
+
+// The region as if its table began with `first`.
+fn cut_before(region: Region, first: Int) -> Region {
+  from = date(first, 1, 1).start_of_day().seconds()
+  var timeline = Timeline(offset_at(events_of(region), from - 1))
+  for change in region.timeline.changes {
+    if change.at >= from { timeline.push(change) }
+  }
+
+  Region { ..region, years: Years { first, last: region.years.last }, timeline }
+}
+
+// Each exception's start, end and offset, in the years from `first` up to `until`.
+fn PlainRule.exceptions(self, region: Region, first: Int, until: Int) -> List<(Int, Int, Int)> {
+  rule = @events(first - 2, until)
+  truth = events_of(region)
+  end = date(until, 1, 1).start_of_day().seconds()
+  instants = instants_in(rule, truth, date(first, 1, 1).start_of_day().seconds(), end) + [end]
+  var found = List<(Int, Int, Int)>()
+  for i in 1..instants.size {
+    var from = instants[i - 1]
+    wanted = offset_at(truth, from)
+    if from == instants[i] or offset_at(rule, from) == wanted { continue }
+    if found.last() is some((began, ended, offset)) and ended == from and offset == wanted {
+      from = began
+      _ = found.pop()
+    }
+
+    found.push((from, instants[i], wanted))
+  }
+
+  found
+}
+
+// README.md's steps 2 and 3. The model doesn't rank patterns, so it's told which rule was `chosen`
+// from this year on.
+pub fn plain_first_current_year(region: Region, this_year: Int, chosen: PlainRule) -> Int {
+  recent = plain_fit(cut_before(region, this_year))
+  expect recent.favorites.has(chosen)
+
+  end = region.years.last + 1
+  wanted = chosen.exceptions(region, this_year, end)
+  laws = recent.rules.filter(rule => rule.exceptions(region, this_year, end) == wanted)
+  for first in region.years.first..this_year {
+    if laws.any(law => law.exceptions(region, first, this_year).is_empty()) { return first }
+  }
+
+  this_year
 }

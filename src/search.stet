@@ -97,7 +97,7 @@ pub fn fit(actual: Timeline, span: Span) -> Fit {
   Fit { rule, exceptions: exceptions_to(rule, actual, span), rivals: rules }
 }
 
-fn exceptions_to(rule: Rule, actual: Timeline, span: Span) -> List<Period> {
+pub fn exceptions_to(rule: Rule, actual: Timeline, span: Span) -> List<Period> {
   claim score_of(result, span.from) == score_in(rule, actual, span)
 
   predicted = rule.timeline(span)
