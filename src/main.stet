@@ -16,10 +16,15 @@ import ./report { report }
 //   offset +01:00
 //   2024-03-31T01:00:00Z +02:00
 //   2024-10-27T01:00:00Z +01:00
+//
+// --current finds the best rules from this year on, and adds the earlier years for as far back as
+// one of them is exactly right. A table can't tell a new law from a one-off change in its last
+// year, and any past one-off ends the current years, which can leave more ties.
 data Options {
   file: cli.FileOrDash?,
   from: time.Year?,   // the first year to fit (default: the table's first)
   to: time.Year?,     // the last year to fit (default: the table's last)
+  current: Bool,      // of those years, fit only the ones under each region's law in force
   today: time.Date?,  // the date to look ahead from (default: today, in UTC)
   all_ties: Bool,     // list every equally good rule, and not just the first few
 } where (from else 0) <= (to else 9999), "--from is after --to"
@@ -34,7 +39,7 @@ const bad_table: u8 = 1
 const bad_request: u8 = 2
 const lost_output: u8 = 3
 
-fn range_to_fit(region: Region, options: Options) -> Years {
+fn outer_range(region: Region, options: Options) -> Years {
   years = region.years
   years.narrowed(options.from, options.to) else {
     message = "{region.name}: --from and --to have to be within the table's years, "
@@ -61,7 +66,15 @@ fn run(options: Options) {
 
   today = (options.today else time.date(Clock.now())).day_number()
   output = regions
-    .map(region => report(region, range_to_fit(region, options), today, options.all_ties))
+    .map(
+      region => report(
+        region,
+        outer_range(region, options),
+        today,
+        options.all_ties,
+        options.current,
+      )
+    )
     .join("\n")
   io.with_stdout(print => print(output)) catch e {
     fail Failure { exit_code: lost_output, message: "the report is incomplete: {e}" }

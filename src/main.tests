@@ -9,9 +9,9 @@ fn with_tool(scene: fn()) {
   scenarios.run(main, autostart: false, files: [("japan", japan)], scene)
 }
 
-fn expect_report(arguments: Str, input: Str, expected: Str) {
+fn expect_report(arguments: Str, input: Str, expected: Str, today: Str = "2025-01-01") {
   with_tool(() => {
-    expect run_command("--today 2025-01-01 {arguments}".trim(), input: input)
+    expect run_command("--today {today} {arguments}".trim(), input: input)
       == CommandResult { stdout: "{expected}\n" }
   })
 }
@@ -157,5 +157,53 @@ test "a reader that goes away ends the tool with 141" with scenarios {
     process = start_command("japan")
     process.close_output()
     expect process.wait_for_exit(1m) == 141
+  })
+}
+
+test "--current fits the law in force, and names the years that it left out" with scenarios {
+  expected = """
+    Asia/Jerusalem, 2013 to 2027
+    Earlier years left out: 2000 to 2012
+    Rule: +02:00, with summer time at +03:00
+      from the first Friday on or after March 23 at 02:00
+      until the last Sunday of October at 02:00
+    TZ string: <+02>-2<+03>,M3.4.4/26,M10.5.0 (needs hours past 24, as in RFC 8536)
+    Exceptions: none
+    First disagreement: none through 2027, where the table ends
+    Stays right from 2027-01-07: at least 359 days, to the end of the table
+    Equally good rules: none
+    """
+  expect_report("--current", real_table("Asia/Jerusalem", 2000, 2027), expected, "2027-01-07")
+}
+
+test "--current gives the report of --from its first year, with one more line" with scenarios {
+  (name, from, first, left_out) = each(
+    ("Asia/Jerusalem", 2012, 2013, "2012 to 2012"),
+    ("Asia/Jerusalem", 2013, 2013, "none"),
+    ("Asia/Jerusalem", 2020, 2020, "none"),
+    ("America/Santiago", 2005, 2023, "2005 to 2022"),
+    ("America/Mexico_City", 2000, 2023, "2000 to 2022"),
+  )
+  options = each("--today 2025-01-01", "--today 2030-01-01 --to 2024 --all-ties")
+  input = real_table(name, 2000, 2025)
+  with_tool(() => {
+    by_hand = run_command("{options} --from {first}", input: input).stdout
+    (heading, some(rest)) = by_hand.cut('\n') else panic("a report has several lines")
+    expect run_command("{options} --from {from} --current", input: input)
+      == CommandResult { stdout: "{heading}\nEarlier years left out: {left_out}\n{rest}" }
+  })
+}
+
+test "--current doesn't excuse a range that the table doesn't cover" with scenarios {
+  message = "Japan: --from and --to have to be within the table's years, 2020 to 2030"
+  expect_refusal(each("--current --from 2019", "--current --to 2031"), japan, 2, message)
+}
+
+test "the help describes --current and its limit" with scenarios {
+  with_tool(() => {
+    help = run_command("--help").stdout.words().list().join(" ")
+    expect help.contains("--current of those years, fit only")
+    expect help.contains("can't tell a new law from a one-off change in its last year")
+    expect help.contains("any past one-off ends the current years, which can leave more ties")
   })
 }

@@ -1,5 +1,6 @@
 // Puts what was found about a region into words.
 import ./calendar { Day, date_text, instant_text, seconds_per_day }
+import ./current { current_years }
 import ./findings { Findings, examine }
 import ./offset { offset_text }
 import ./posix
@@ -10,9 +11,17 @@ import ./timeline { Disagreement, Period }
 
 const usual_ties_listed = 3
 
-pub fn report(region: Region, range: Years, today: Day, lists_all_ties: Bool = false) -> Text {
+pub fn report(
+  region: Region,
+  outer: Years,
+  today: Day,
+  lists_all_ties: Bool = false,
+  is_current: Bool = false,
+) -> Text {
+  range = if is_current { current_years(region.timeline, outer, today) } else { outer }
   found = examine(region, range, today)
   "{region.name}, {range.first} to {range.last}\n"
+    + (if is_current { left_out_line(outer, range) } else { "" })
     + "Rule: {rule_lines(found.best.rule, indent: "  ")}"
     + tz_line(found.best.rule)
     + exception_lines(found.best.exceptions)
@@ -20,6 +29,11 @@ pub fn report(region: Region, range: Years, today: Day, lists_all_ties: Bool = f
     + outlook_line(found, region)
     + tie_lines(found.tied, if lists_all_ties { found.tied.size } else { usual_ties_listed })
     + if found.is_stale { staleness_warning(range) } else { "" }
+}
+
+fn left_out_line(outer: Years, range: Years) -> Text {
+  if range.first == outer.first { return "Earlier years left out: none\n" }
+  "Earlier years left out: {outer.first} to {range.first - 1}\n"
 }
 
 fn rule_lines(rule: Rule, indent: Str) -> Text {
