@@ -1,5 +1,6 @@
 // Works out all that a region's report says, so that claims can cover it.
 import ./calendar { Day, Instant, new_year, seconds_per_day }
+import ./posix
 import ./region { Region, Years }
 import ./rule { Rule }
 import ./search { Fit, fit, ranks_as_high }
@@ -104,4 +105,15 @@ fn errs_in_last_year(best: Fit, range: Years) -> Bool {
 
   start = calendar.start_of_year(range.last)
   best.exceptions.any(exception => exception.span.until > start)
+}
+
+// Why a region's rule shouldn't be shipped without a look at its report.
+pub type Reason = wrong_in(Int) | tie_in(Int) | no_tz_string
+
+pub fn Findings.reasons(self) -> List<Reason> {
+  var reasons = List<Reason>()
+  if @first is some(first) { reasons.push(:wrong_in(calendar.year_of(first.at))) }
+  if @tied.first() is some(soonest) { reasons.push(:tie_in(calendar.year_of(soonest.differs_at))) }
+  if posix.tz_string(@best.rule) is none { reasons.push(:no_tz_string) }
+  reasons
 }

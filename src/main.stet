@@ -6,7 +6,7 @@ import io
 import system
 import time
 import ./region { Region, Years, parse_regions }
-import ./report { report }
+import ./report { checklist, report }
 
 // Fits a short yearly daylight saving rule to each region's clock changes.
 // It reads FILE, or else standard input, which holds one or more tables like this:
@@ -18,8 +18,9 @@ import ./report { report }
 //   2024-10-27T01:00:00Z +01:00
 //
 // --current finds the best rules from this year on, and adds the earlier years for as far back as
-// one of them is exactly right. A table can't tell a new law from a one-off change in its last
-// year, and any past one-off ends the current years, which can leave more ties.
+// one of them is exactly right. After several regions' reports, it lists those to check by hand.
+// A table can't tell a new law from a one-off change in its last year, and any past one-off ends
+// the current years, which can leave more ties.
 data Options {
   file: cli.FileOrDash?,
   from: time.Year?,   // the first year to fit (default: the table's first)
@@ -65,17 +66,12 @@ fn run(options: Options) {
   }
 
   today = (options.today else time.date(Clock.now())).day_number()
-  output = regions
-    .map(
-      region => report(
-        region,
-        outer_range(region, options),
-        today,
-        options.all_ties,
-        options.current,
-      )
-    )
-    .join("\n")
+  reports = regions.map(region => {
+    report(region, outer_range(region, options), today, options.all_ties, options.current)
+  })
+
+  var output = reports.map(one => one.text).join("\n")
+  if options.current and reports.size > 1 { output.add("\n{checklist(reports)}") }
   io.with_stdout(print => print(output)) catch e {
     fail Failure { exit_code: lost_output, message: "the report is incomplete: {e}" }
   }

@@ -207,3 +207,247 @@ test "the help describes --current and its limit" with scenarios {
     expect help.contains("any past one-off ends the current years, which can leave more ties")
   })
 }
+
+// Berlin's changes under another name.
+fn renamed_berlin(name: Str, first: Int, last: Int) -> Text {
+  real_table("Europe/Berlin", first, last).replace("Europe/Berlin", name)
+}
+
+// Its summer begins half an hour into the local year, which is still the old year by UTC.
+fn new_year_island(first: Int, last: Int) -> Text {
+  var text = "region New Year Island\nyears {first} {last}\noffset +02:00\n"
+  for year in first..=last {
+    text.add("{year}-06-15T00:00:00Z +01:00\n{year}-12-31T23:30:00Z +02:00\n")
+  }
+
+  text
+}
+
+test "--current gives each region its own years, and lists those to check" with scenarios {
+  input = real_table("Europe/Berlin", 2016, 2027)
+    + real_table("America/Mexico_City", 2010, 2027)
+    + real_table("America/Santiago", 2019, 2027)
+    + new_year_island(2016, 2027)
+  expected = """
+    Europe/Berlin, 2016 to 2027
+    Earlier years left out: none
+    Rule: +01:00, with summer time at +02:00
+      from the last Sunday of March at 02:00
+      until the last Sunday of October at 03:00
+    TZ string: <+01>-1<+02>,M3.5.0,M10.5.0/3
+    Exceptions: none
+    First disagreement: none through 2027, where the table ends
+    Stays right from 2027-01-07: at least 359 days, to the end of the table
+    Equally good rules: none
+
+    America/Mexico_City, 2023 to 2027
+    Earlier years left out: 2010 to 2022
+    Rule: -06:00 all year
+    TZ string: <-06>6
+    Exceptions: none
+    First disagreement: none through 2027, where the table ends
+    Stays right from 2027-01-07: at least 359 days, to the end of the table
+    Equally good rules: none
+
+    America/Santiago, 2023 to 2027
+    Earlier years left out: 2019 to 2022
+    Rule: -04:00, with summer time at -03:00
+      from the first Sunday on or after September 2 at 00:00
+      until the first Sunday of April at 00:00, across New Year
+    TZ string: <-04>4<-03>,M9.1.6/24,M4.1.0/0
+    Exceptions: none
+    First disagreement: none through 2027, where the table ends
+    Stays right from 2027-01-07: at least 359 days, to the end of the table
+    Equally good rules: 3, and the choice first matters in 2029
+      differs at 2029-04-01T03:00:00Z: -04:00, with summer time at -03:00
+        from the first Sunday on or after September 2 at 00:00
+        until the first Sunday on or after April 2 at 00:00, across New Year
+      differs at 2029-04-01T03:00:00Z: -04:00, with summer time at -03:00
+        from the first Sunday on or after September 3 at 00:00
+        until the first Sunday on or after April 2 at 00:00, across New Year
+      differs at 2029-09-02T04:00:00Z: -04:00, with summer time at -03:00
+        from the first Sunday on or after September 3 at 00:00
+        until the first Sunday of April at 00:00, across New Year
+
+    New Year Island, 2016 to 2027
+    Earlier years left out: none
+    Rule: +01:00, with summer time at +02:00
+      from January 1 at 00:30
+      until June 15 at 02:00
+    TZ string: none, since C libraries mishandle a change so close to New Year
+    Exceptions: none
+    First disagreement: none through 2027, where the table ends
+    Stays right from 2027-01-07: at least 359 days, to the end of the table
+    Equally good rules: none
+
+    Check by hand: 2 of 4 regions
+      America/Santiago: tie in 2029
+      New Year Island: no TZ string
+    """
+  expect_report("--current", input, expected, "2027-01-07")
+}
+
+test "a law that changes this year leaves out every earlier year" with scenarios {
+  input = renamed_berlin("Abolished", 2016, 2027).replace("2027-10-31T01:00:00Z +01:00\n", "")
+    + "region Moved\nyears 2016 2027\noffset +05:00\n2027-02-28T19:00:00Z +06:00\n"
+  expected = """
+    Abolished, 2027 to 2027
+    Earlier years left out: 2016 to 2026
+    Rule: +02:00 all year
+    TZ string: <+02>-2
+    Exceptions: 1
+      use +01:00 from 2027-01-01T00:00:00Z until 2027-03-28T01:00:00Z
+    First disagreement: 2027-01-01T00:00:00Z, when the rule gives +02:00 and the table +01:00
+    Stays right from 2027-01-07: no, the rule alone is already wrong
+    Equally good rules: 1, and the choice first matters in 2028
+      differs at 2028-01-01T00:00:00Z: +01:00 all year
+    Warning: the rule needs an exception in 2027, the last year fitted.
+      If the law has changed, use --from to leave out the years before that.
+
+    Moved, 2027 to 2027
+    Earlier years left out: 2016 to 2026
+    Rule: +06:00 all year
+    TZ string: <+06>-6
+    Exceptions: 1
+      use +05:00 from 2027-01-01T00:00:00Z until 2027-02-28T19:00:00Z
+    First disagreement: 2027-01-01T00:00:00Z, when the rule gives +06:00 and the table +05:00
+    Stays right from 2027-01-07: no, the rule alone is already wrong
+    Equally good rules: 1, and the choice first matters in 2028
+      differs at 2028-01-01T00:00:00Z: +05:00 all year
+    Warning: the rule needs an exception in 2027, the last year fitted.
+      If the law has changed, use --from to leave out the years before that.
+
+    Check by hand: 2 of 2 regions
+      Abolished: wrong in 2027, tie in 2028
+      Moved: wrong in 2027, tie in 2028
+    """
+  expect_report("--current", input, expected, "2027-01-07")
+}
+
+test "an announced one-off is listed, and leaves out no years" with scenarios {
+  input = renamed_berlin("Delayed", 2016, 2030).replace("2028-03-26", "2028-04-02")
+    + real_table("Asia/Tokyo", 2000, 2030)
+  expected = """
+    Delayed, 2018 to 2030
+    Earlier years left out: none
+    Rule: +01:00, with summer time at +02:00
+      from the last Sunday of March at 02:00
+      until the last Sunday of October at 03:00
+    TZ string: <+01>-1<+02>,M3.5.0,M10.5.0/3
+    Exceptions: 1
+      use +01:00 from 2028-03-26T01:00:00Z until 2028-04-02T01:00:00Z
+    First disagreement: 2028-03-26T01:00:00Z, when the rule gives +02:00 and the table +01:00
+    Stays right from 2027-01-07: 444 days, until 2028-03-26T01:00:00Z
+    Equally good rules: none
+
+    Asia/Tokyo, 2018 to 2030
+    Earlier years left out: none
+    Rule: +09:00 all year
+    TZ string: <+09>-9
+    Exceptions: none
+    First disagreement: none through 2030, where the table ends
+    Stays right from 2027-01-07: at least 1,455 days, to the end of the table
+    Equally good rules: none
+
+    Check by hand: 1 of 2 regions
+      Delayed: wrong in 2028
+    """
+  expect_report("--current --from 2018", input, expected, "2027-01-07")
+}
+
+test "a disagreement after --to is listed" with scenarios {
+  input = real_table("Asia/Tehran", 2015, 2027) + real_table("America/Mexico_City", 1998, 2027)
+  expected = """
+    Asia/Tehran, 2021 to 2021
+    Earlier years left out: 2015 to 2020
+    Rule: +03:30, with summer time at +04:30
+      from the fourth Monday of March at 00:00
+      until the fourth Wednesday of September at 00:00
+    TZ string: <+0330>-3:30<+0430>,M3.4.1/0,M9.4.3/0
+    Exceptions: none
+    First disagreement: 2022-03-21T20:30:00Z, when the rule gives +03:30 and the table +04:30
+    Stays right from 2027-01-07: 73 days, until 2027-03-21T20:30:00Z
+    Equally good rules: 63, and the choice first matters in 2028
+      differs at 2028-03-19T20:30:00Z: +03:30, with summer time at +04:30
+        from the first Monday on or after March 16 at 00:00
+        until the fourth Wednesday of September at 00:00
+      differs at 2028-03-19T20:30:00Z: +03:30, with summer time at +04:30
+        from the first Monday on or after March 17 at 00:00
+        until the fourth Wednesday of September at 00:00
+      differs at 2028-03-19T20:30:00Z: +03:30, with summer time at +04:30
+        from the first Monday on or after March 18 at 00:00
+        until the fourth Wednesday of September at 00:00
+      and 60 more, which --all-ties lists
+
+    America/Mexico_City, 2002 to 2021
+    Earlier years left out: 1998 to 2001
+    Rule: -06:00, with summer time at -05:00
+      from the first Sunday of April at 02:00
+      until the last Sunday of October at 02:00
+    TZ string: <-06>6<-05>,M4.1.0,M10.5.0
+    Exceptions: none
+    First disagreement: 2023-04-02T08:00:00Z, when the rule gives -05:00 and the table -06:00
+    Stays right from 2027-01-07: 87 days, until 2027-04-04T08:00:00Z
+    Equally good rules: none
+
+    Check by hand: 2 of 2 regions
+      Asia/Tehran: wrong in 2022, tie in 2028
+      America/Mexico_City: wrong in 2023
+    """
+  expect_report("--current --to 2021", input, expected, "2027-01-07")
+}
+
+test "a table that begins after today is current from its first year" with scenarios {
+  input = real_table("America/Mexico_City", 2021, 2027) + real_table("Asia/Tokyo", 2000, 2030)
+  expected = """
+    America/Mexico_City, 2021 to 2027
+    Earlier years left out: none
+    Rule: -06:00 all year
+    TZ string: <-06>6
+    Exceptions: 2
+      use -05:00 from 2021-04-04T08:00:00Z until 2021-10-31T07:00:00Z
+      use -05:00 from 2022-04-03T08:00:00Z until 2022-10-30T07:00:00Z
+    First disagreement: 2021-04-04T08:00:00Z, when the rule gives -06:00 and the table -05:00
+    Stays right from 2021-01-01: 93 days, until 2021-04-04T08:00:00Z
+    Equally good rules: none
+
+    Asia/Tokyo, 2000 to 2030
+    Earlier years left out: none
+    Rule: +09:00 all year
+    TZ string: <+09>-9
+    Exceptions: none
+    First disagreement: none through 2030, where the table ends
+    Stays right from 2019-06-01: at least 4,232 days, to the end of the table
+    Equally good rules: none
+
+    Check by hand: 1 of 2 regions
+      America/Mexico_City: wrong in 2021
+    """
+  expect_report("--current", input, expected, "2019-06-01")
+}
+
+test "the list is only its first line if no region has a reason" with scenarios {
+  with_tool(() => {
+    output = run_command("--current", input: japan + japan.replace("Japan", "Korea")).stdout
+    expect output.ends_with("Equally good rules: none\n\nCheck by hand: 0 of 2 regions\n")
+  })
+}
+
+test "the list gives all three reasons in order" with scenarios {
+  // The table goes on for a year with no changes.
+  island = new_year_island(2027, 2027).replace("years 2027 2027", "years 2027 2028")
+  with_tool(() => {
+    outcome = run_command("--current --today 2027-01-07 --to 2027", input: island + japan)
+    expect outcome.exit_code == 0
+    expect outcome.stdout.ends_with(
+      "Check by hand: 1 of 2 regions\n  New Year Island: wrong in 2028, tie in 2028, no TZ string\n"
+    )
+  })
+}
+
+test "one region gets no list, even if it has a reason" with scenarios {
+  with_tool(() => {
+    output = run_command("--current", input: new_year_island(2016, 2027)).stdout
+    expect output.contains("TZ string: none") and not output.contains("Check by hand")
+  })
+}

@@ -1,7 +1,7 @@
 // Puts what was found about a region into words.
 import ./calendar { Day, date_text, instant_text, seconds_per_day }
 import ./current { current_years }
-import ./findings { Findings, examine }
+import ./findings { Findings, Reason, examine }
 import ./offset { offset_text }
 import ./posix
 import ./region { Region, Years }
@@ -11,16 +11,18 @@ import ./timeline { Disagreement, Period }
 
 const usual_ties_listed = 3
 
+pub data Report { region_name: Text, text: Text, reasons: List<Reason> }
+
 pub fn report(
   region: Region,
   outer: Years,
   today: Day,
   lists_all_ties: Bool = false,
   is_current: Bool = false,
-) -> Text {
+) -> Report {
   range = if is_current { current_years(region.timeline, outer, today) } else { outer }
   found = examine(region, range, today)
-  "{region.name}, {range.first} to {range.last}\n"
+  text = "{region.name}, {range.first} to {range.last}\n"
     + (if is_current { left_out_line(outer, range) } else { "" })
     + "Rule: {rule_lines(found.best.rule, indent: "  ")}"
     + tz_line(found.best.rule)
@@ -29,6 +31,7 @@ pub fn report(
     + outlook_line(found, region)
     + tie_lines(found.tied, if lists_all_ties { found.tied.size } else { usual_ties_listed })
     + if found.is_stale { staleness_warning(range) } else { "" }
+  Report { region_name: region.name, text, reasons: found.reasons() }
 }
 
 fn left_out_line(outer: Years, range: Years) -> Text {
@@ -114,4 +117,22 @@ fn tie_lines(tied: [Tie], most_listed: Size) -> Text {
 fn staleness_warning(range: Years) -> Text {
   "Warning: the rule needs an exception in {range.last}, the last year fitted.\n"
     + "  If the law has changed, use --from to leave out the years before that.\n"
+}
+
+pub fn checklist(reports: [Report]) -> Text {
+  listed = reports.filter(one => not one.reasons.is_empty())
+  var lines = "Check by hand: {listed.size} of {reports.size} regions\n"
+  for one in listed {
+    lines.add("  {one.region_name}: {one.reasons.map(reason => reason_words(reason)).join(", ")}\n")
+  }
+
+  lines
+}
+
+fn reason_words(reason: Reason) -> Text {
+  match reason {
+    :wrong_in(year) => "wrong in {year}"
+    :tie_in(year) => "tie in {year}"
+    :no_tz_string => "no TZ string"
+  }
 }

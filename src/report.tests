@@ -10,7 +10,7 @@ import ./timeline { Change, Span, Timeline }
 fn report_on(name: Str, first: Int, last: Int, today: Str) -> Text {
   region = real_region(name, first, last)
   date = time.Date.parse(today) else panic("that's a date")
-  report(region, region.years, date.day_number())
+  report(region, region.years, date.day_number()).text
 }
 
 fn line_about(label: Str, text: Str) -> Text? {
@@ -54,7 +54,7 @@ test "warns of an exception that runs into the last year, even by a second" {
     "region A\nyears 2020 2025\noffset +01:00\n2021-06-01T00:00:00Z +02:00\n"
       + "2022-06-01T00:00:00Z +03:00\n{until} +01:00"
   )[0]
-  text = report(region, region.years, today: 0)
+  text = report(region, region.years, today: 0).text
   expect text.contains("Rule: +01:00 all year") and text.contains("until {until}")
   expect text.contains("Warning: the rule needs an exception in 2025") == warns
 }
@@ -74,8 +74,10 @@ test "equally good rules are compared after both the range and today" {
 
 test "equally good rules are compared from the range's end, though the table goes on" {
   region = real_region("America/Caracas", 2010, 2025)
-  expect line_about("  differs at", report(region, Years { first: 2010, last: 2017 }, today: 0))
-    == "  differs at 2018-01-01T00:00:00Z: -04:30 all year"
+  expect line_about(
+    "  differs at",
+    report(region, Years { first: 2010, last: 2017 }, today: 0).text,
+  ) == "  differs at 2018-01-01T00:00:00Z: -04:30 all year"
 }
 
 test "says when a TZ string needs more than POSIX" {
@@ -92,7 +94,7 @@ test "fits changes at New Year, in the first and the last years that a table can
   }
 
   region = parse_regions(input)[0]
-  text = report(region, region.years, today: 0)
+  text = report(region, region.years, today: 0).text
   expect text.contains("from December 31 at 20:59:59\n  until January 1 at 00:00, across New Year")
   expect text.contains("TZ string: none,") and text.contains("Exceptions: none")
 }
@@ -115,7 +117,7 @@ test "a rule's words read back" (offsets: Offsets, begins: Switch, ends: Switch)
 // What's found is proved, so this covers the rest: that the report says it.
 fn expect_findings_read_back(region: Region, today: Day) {
   found = examine(region, region.years, today)
-  text = report(region, region.years, today, lists_all_ties: true)
+  text = report(region, region.years, today, lists_all_ties: true).text
   lines = text.lines()
   expect read_rule(lines[1].trim_prefix("Rule: "), lines[2..]) == found.best.rule
 
@@ -154,6 +156,27 @@ fn expect_findings_read_back(region: Region, today: Day) {
 
   expect exceptions == found.best.exceptions and tied == found.tied and first == found.first
   expect text.contains("Warning:") == found.is_stale
+
+  current = report(region, region.years, today, is_current: true)
+  reasons = reasons_shown(current.text)
+  expect checklist([current]).lines()[1..]
+    == if reasons.is_empty() { [] } else { ["  {region.name}: {reasons.join(", ")}"] }
+}
+
+// The reasons to check a region by hand, as a reader would find them in its report.
+fn reasons_shown(text: Str) -> List<Text> {
+  var wrong = List<Text>(), tie = List<Text>(), tz = List<Text>()
+  for line in text.lines() {
+    match line.words().list() {
+      ["First", "disagreement:", at, ..] if at != "none" =>
+        wrong.push("wrong in {at[..4].to_int() else panic("that's a year")}")
+      ["Equally", "good", "rules:", _, "and", _, _, _, _, "in", year] => tie.push("tie in {year}")
+      ["TZ", "string:", "none,", ..] => tz.push("no TZ string")
+      else => {}
+    }
+  }
+
+  wrong + tie + tz
 }
 
 test "the report on a real table reads back" {
