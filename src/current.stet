@@ -3,7 +3,7 @@ import time
 import ./calendar { Day }
 import ./region { Years }
 import ./rule { Rule }
-import ./search { exceptions_to, fit }
+import ./search { Fit, exceptions_to, fit }
 import ./timeline { Timeline, first_disagreement }
 
 // The years of `outer` from this year on, and the earlier ones that kept to the same law.
@@ -37,4 +37,18 @@ fn kept_since(rule: Rule, actual: Timeline, earliest: time.Year, until: time.Yea
   }
 
   first
+}
+
+// Returns the first current year if old years have tipped the choice: that is, if `best`, the fit
+// of all of `outer`, has more exceptions in the current years than a fit of those years alone.
+pub fn tipped_since(best: Fit, actual: Timeline, outer: Years, today: Day) -> time.Year? {
+  // Each early return only saves a search.
+  if best.exceptions.is_empty() { return none }
+  current = current_years(actual, outer, today)
+  if current == outer { return none }
+
+  span = current.span()
+  needed = best.exceptions.count(exception => exception.span.until > span.from)
+  if needed == 0 { return none }
+  if needed > fit(actual, span).exceptions.size { current.first } else { none }
 }

@@ -1,5 +1,7 @@
 // Works out all that a region's report says, so that claims can cover it.
+import time
 import ./calendar { Day, Instant, new_year, seconds_per_day }
+import ./current { tipped_since }
 import ./posix
 import ./region { Region, Years }
 import ./rule { Rule }
@@ -14,6 +16,7 @@ pub data Findings {
   outlook: Outlook,
   tied: List<Tie>,
   is_stale: Bool,
+  tipped_since: time.Year?,
 }
 
 // How long the rule stays right without its exceptions.
@@ -80,6 +83,7 @@ pub fn examine(region: Region, range: Years, today: Day) -> Findings {
     // Within the range, the exceptions make every rule agree with the table.
     tied: ties(best.rule, best.rivals, max(now, span.until)),
     is_stale: errs_in_last_year(best, range),
+    tipped_since: tipped_since(best, region.timeline, range, today),
     best,
   }
 }

@@ -30,7 +30,8 @@ pub fn report(
     + disagreement_line(found.first, region)
     + outlook_line(found, region)
     + tie_lines(found.tied, if lists_all_ties { found.tied.size } else { usual_ties_listed })
-    + if found.is_stale { staleness_warning(range) } else { "" }
+    + (if found.is_stale { staleness_warning(range) } else { "" })
+    + if found.tipped_since is some(year) { old_years_warning(year) } else { "" }
   Report { region_name: region.name, text, reasons: found.reasons() }
 }
 
@@ -117,6 +118,10 @@ fn tie_lines(tied: [Tie], most_listed: Size) -> Text {
 fn staleness_warning(range: Years) -> Text {
   "Warning: the rule needs an exception in {range.last}, the last year fitted.\n"
     + "  If the law has changed, use --from to leave out the years before that.\n"
+}
+
+fn old_years_warning(first_current_year: Int) -> Text {
+  "Warning: another rule needs fewer exceptions from {first_current_year} on. --current finds it.\n"
 }
 
 pub fn checklist(reports: [Report]) -> Text {

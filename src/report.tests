@@ -1,4 +1,5 @@
 import time
+import ./invented { Eras, region_of_eras }
 import ./model { every_pattern }
 import ./pattern { Switch }
 import ./reader { read_instant, read_offset, read_pattern, read_rule }
@@ -57,6 +58,26 @@ test "warns of an exception that runs into the last year, even by a second" {
   text = report(region, region.years, today: 0).text
   expect text.contains("Rule: +01:00 all year") and text.contains("until {until}")
   expect text.contains("Warning: the rule needs an exception in 2025") == warns
+}
+
+test "warns of an old law's exception that lies partly in the current years" {
+  // The table is at +01:00 twice, so that needs fewer exceptions in all than today's +02:00.
+  (change, first) = each(("2024-12-31T23:59:59Z", 2025), ("2025-01-01T00:00:01Z", 2026))
+  region = parse_regions(
+    "region A\nyears 2000 2027\noffset +01:00\n2001-02-01T00:00:00Z +03:00\n"
+      + "2002-06-01T00:00:00Z +01:00\n{change} +02:00"
+  )[0]
+  text = report(region, region.years, today: 21_000).text
+  expect text.contains("Rule: +01:00 all year") and text.contains("use +02:00 from {change}")
+  expect text.ends_with(
+    "Warning: another rule needs fewer exceptions from {first} on. --current finds it.\n"
+  )
+}
+
+test "doesn't warn of old years if --current would need just as many exceptions" {
+  // Chile's summer of 2022 began a week late, and its law last changed in 2019.
+  text = report_on("America/Santiago", 2016, 2027, "2021-01-01")
+  expect text.contains("use -04:00 from 2022-09-04") and not text.contains("Warning")
 }
 
 test "equally good rules are compared after both the range and today" {
@@ -155,12 +176,31 @@ fn expect_findings_read_back(region: Region, today: Day) {
   }
 
   expect exceptions == found.best.exceptions and tied == found.tied and first == found.first
-  expect text.contains("Warning:") == found.is_stale
+  expect text.contains("Warning: the rule needs") == found.is_stale
+  expect text.count("Warning:") == Int(found.is_stale) + Int(found.tipped_since is not none)
 
   current = report(region, region.years, today, is_current: true)
+  expect not current.text.contains("Warning: another rule")
+  expect line_about("Warning: another rule", text) == warning_due(text, current.text)
   reasons = reasons_shown(current.text)
   expect checklist([current]).lines()[1..]
     == if reasons.is_empty() { [] } else { ["  {region.name}: {reasons.join(", ")}"] }
+}
+
+// When each of a report's exceptions ends.
+fn exception_ends(text: Str) -> List<Int> {
+  text.lines().filter_map(line => {
+    ["use", _, "from", _, "until", until] = line.words().list() else return none
+    read_instant(until)
+  })
+}
+
+// The warning that a reader would expect, who has the reports without and with --current.
+fn warning_due(whole: Str, current: Str) -> Text? {
+  [.., first, "to", _] = current.lines()[0].words().list() else panic("that's a heading")
+  start = read_instant("{first.pad_start(4, '0')}-01-01T00:00:00Z")
+  if exception_ends(whole).count(end => end > start) <= exception_ends(current).size { return none }
+  "Warning: another rule needs fewer exceptions from {first} on. --current finds it."
 }
 
 // The reasons to check a region by hand, as a reader would find them in its report.
@@ -177,6 +217,13 @@ fn reasons_shown(text: Str) -> List<Text> {
   }
 
   wrong + tie + tz
+}
+
+test "the report on a table with several laws reads back" (eras: Eras, years_on: u8) {
+  set_time_limit(120s)
+  region = region_of_eras(eras)
+  this_year = region.years.first + Int(years_on) % 16
+  expect_findings_read_back(region, calendar.first_of_month(this_year, 6))
 }
 
 test "the report on a real table reads back" {
