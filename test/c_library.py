@@ -1,6 +1,7 @@
 #!/usr/bin/env python3
 """Acts as a router for every zone on this system: it follows the report's exceptions, and else
-gives the report's TZ string to the C library. Its clock has to be right around every change."""
+gives the report's TZ string to the C library. Its clock has to be right around every change
+in the report's range, with and without --current."""
 import calendar
 import os
 import re
@@ -51,14 +52,23 @@ def check(zone):
     for at in changes:
         table += f"{time.strftime(FORMAT, time.gmtime(at))} {offset_text(offset_at(at))}\n"
 
-    report = subprocess.check_output([os.environ["PROGRAM"]], input=table, text=True)
+    for options in ([], ["--current", "--today", "2027-01-07"]):
+        report = subprocess.check_output([os.environ["PROGRAM"], *options], input=table, text=True)
+        first_year = int(re.search(r", (\d+) to ", report)[1]) if options else FIRST_YEAR
+        follow(report, zone, changes, calendar.timegm((first_year, 1, 1, 0, 0, 0)))
+
+    return len(changes)
+
+
+def follow(report, zone, changes, range_start):
+    use_zone(zone)
     exceptions = [
         (parse_instant(start), parse_instant(end), parse_offset(offset))
         for offset, start, end in re.findall(r"use (\S+) from (\S+) until (\S+)", report)
     ]
     edges = changes + [edge for start, end, _ in exceptions for edge in (start, end)]
     probes = {at + step for at in edges for step in (-1, 0)} | set(range(START, END, 30 * 86400))
-    truth = {at: offset_at(at) for at in probes if START <= at < END}
+    truth = {at: offset_at(at) for at in probes if range_start <= at < END}
 
     use_zone(re.search(r"TZ string: (\S+)", report)[1])
     for at, wanted in truth.items():
@@ -68,7 +78,6 @@ def check(zone):
     wrong = [at for at, wanted in truth.items() if offset_at(at) != wanted]
     expected = time.strftime(FORMAT, time.gmtime(min(wrong))) if wrong else "none"
     assert f"First disagreement: {expected}" in report, report
-    return len(changes)
 
 
 zones = sorted(zoneinfo.available_timezones())

@@ -1,0 +1,73 @@
+#!/usr/bin/env python3
+"""Fits every zone on this system from 1800 to 2100 in one run, with and without --current. Each
+run has to take under a second, and the list has to agree with the reports."""
+import concurrent.futures
+import datetime
+import os
+import re
+import resource
+import shutil
+import subprocess
+import sys
+import zoneinfo
+
+START, END = (datetime.datetime(year, 1, 1, tzinfo=datetime.timezone.utc) for year in (1800, 2101))
+
+
+def offset_text(offset):
+    size = abs(offset)
+    return f"{'-' if offset < 0 else '+'}{size // 3600:02}:{size // 60 % 60:02}:{size % 60:02}"
+
+
+def table_of(zone):
+    offset = int(START.astimezone(zoneinfo.ZoneInfo(zone)).utcoffset().total_seconds())
+    table = f"region {zone}\nyears {START.year} {END.year - 1}\noffset {offset_text(offset)}\n"
+    dump = subprocess.check_output(["zdump", "-V", "-c", f"{START.year},{END.year}", zone], text=True)
+    for date, new_offset in re.findall(r"  (\w{3} .*) UT = .* gmtoff=(-?\d+)", dump):
+        if int(new_offset) != offset:
+            offset = int(new_offset)
+            at = datetime.datetime.strptime(date, "%a %b %d %H:%M:%S %Y")
+            table += f"{at.isoformat()}Z {offset_text(offset)}\n"
+
+    return table
+
+
+# Processor time, unlike the clock's, doesn't count what else the machine is doing.
+def seconds_used():
+    usage = resource.getrusage(resource.RUSAGE_CHILDREN)
+    return usage.ru_utime + usage.ru_stime
+
+
+def run(tables, *options):
+    before = seconds_used()
+    command = [os.environ["PROGRAM"], "--today", "2027-01-07", *options]
+    output = subprocess.check_output(command, input=tables, text=True)
+    seconds = seconds_used() - before
+    assert seconds < 1, f"{options} took {seconds:.2f} s"
+    return output.split("\n\n")
+
+
+def reasons_in(report):
+    wrong = [f"wrong in {year}" for year in re.findall(r"First disagreement: (\d+)-", report)]
+    tie = [f"tie in {year}" for year in re.findall(r"first matters in (\d+)", report)]
+    return ", ".join(wrong + tie + ["no TZ string"] * ("TZ string: none" in report))
+
+
+zones = sorted(zoneinfo.available_timezones())
+if not zones or not shutil.which("zdump"):
+    with open(os.environ["SKIP_FILE"], "w") as reason:
+        reason.write("this needs zdump and the system's time zones")
+    sys.exit()
+
+with concurrent.futures.ThreadPoolExecutor(4) as pool:
+    tables = "".join(pool.map(table_of, zones))
+
+assert tables.count("Z ") > 10_000, "too few changes were found to trust this test"
+for options in ([], ["--to", "2027"]):
+    assert len(run(tables, *options)) == len(zones)
+
+    *reports, checklist = run(tables, "--current", *options)
+    reasons = {zone: reasons_in(report) for zone, report in zip(zones, reports, strict=True)}
+    listed = [f"  {zone}: {words}\n" for zone, words in reasons.items() if words]
+    heading = f"Check by hand: {len(listed)} of {len(zones)} regions\n"
+    assert checklist == heading + "".join(listed), checklist
