@@ -1,36 +1,115 @@
 // Finds the years in which a region has kept to the law that's in force.
 import time
-import ./calendar { Day }
+import ./calendar { Day, new_year }
 import ./region { Years }
-import ./rule { Rule }
-import ./search { Fit, exceptions_to, fit }
-import ./timeline { Timeline, first_disagreement }
+import ./rule { Rule, is_right }
+import ./search { Fit, are_exceptions_to, exceptions_to, fit, score_in, takes_part }
+import ./timeline { Span, Timeline, first_disagreement }
+
+part proofs/current
+
+// The rule is the chosen one, or an equally good one that's wrong at the very same seconds.
+spec fn is_possible_law(rule: Rule, best: Fit, actual: Timeline, span: Span) -> Bool {
+  (rule == best.rule or best.rivals.has(rule)) and err_alike(rule, best.rule, actual, span)
+}
+
+spec fn err_alike(one: Rule, other: Rule, actual: Timeline, span: Span) -> Bool {
+  opaque
+
+  every instant in span.from..span.until {
+    (one.shows(instant) == actual.shows(instant)) == (other.shows(instant) == actual.shows(instant))
+  }
+}
+
+// The rule alone is right at every second from the start of one year until the start of the other.
+spec fn is_kept(rule: Rule, actual: Timeline, from: Int, until: Int) -> Bool {
+  opaque
+
+  is_right(rule, actual, new_year(from), new_year(until))
+}
 
 // The years of `outer` from this year on, and the earlier ones that kept to the same law.
 pub fn current_years(actual: Timeline, outer: Years, today: Day) -> Years {
+  spec now = min(max(calendar.year_at(today), outer.first), outer.last)
+  spec ahead = Years { first: now, last: outer.last }.span()
+
+  claim outer.first <= result.first <= now and result.last == outer.last
+
+  // A possible law is right from the first current year until this year, and none from earlier.
+  claim if fit(actual, ahead) returns best {
+    (any law: Rule {
+      is_possible_law(law, best, actual, ahead) and is_kept(law, actual, result.first, now)
+    })
+      and every law: Rule {
+        every year in outer.first..result.first {
+          not (is_possible_law(law, best, actual, ahead) and is_kept(law, actual, year, now))
+        }
+      }
+  }
+
+  // Taking in the earlier years never costs the router an exception.
+  claim if fit(actual, ahead) returns best and fit(actual, result.span()) returns current {
+    current.exceptions.size <= best.exceptions.size
+  }
+
   this_year = calendar.date_of(today).year.clamp(outer.first, outer.last)
+  proof is_kept_for_no_years(actual, this_year)
   if this_year == outer.first { return outer }
 
+  span = Years { first: this_year, last: outer.last }.span()
+  best = fit(actual, span)
+  laws = possible_laws(best, actual, span)
   var first = this_year
-  for law in possible_laws(actual, Years { first: this_year, last: outer.last }) {
+  for i, law in laws {
+    invariant outer.first <= first <= this_year
+    invariant any kept in laws { is_kept(kept, actual, first, this_year) }
+    invariant every tried in laws[..i] {
+      every year in outer.first..first { not is_kept(tried, actual, year, this_year) }
+    }
+
     first = min(first, kept_since(law, actual, outer.first, this_year))
   }
 
-  Years { first, last: outer.last }
+  years = Years { first, last: outer.last }
+  proof need_no_more(laws, best, actual, first, this_year, span, years.span())
+  years
 }
 
-// The best rule for these years, and each rival that they can't tell from it. A rival with other
-// exceptions may be an old law, which would bring its own years back in.
-fn possible_laws(actual: Timeline, years: Years) -> List<Rule> {
-  span = years.span()
-  best = fit(actual, span)
-  [best.rule] + best.rivals.filter(rival => exceptions_to(rival, actual, span) == best.exceptions)
+// The best rule, and each rival that these years can't tell from it. A rival with other exceptions
+// may be an old law, which would bring its own years back in.
+fn possible_laws(best: Fit, actual: Timeline, span: Span) -> List<Rule> {
+  proved require are_exceptions_to(best.exceptions, best.rule, actual, span)
+  claim every rule: Rule {
+    result.has(rule) == is_possible_law(rule, best, actual, span)
+  }
+
+  var laws: List<Rule> = [best.rule]
+  for i, rival in best.rivals {
+    invariant every rule: Rule {
+      laws.has(rule)
+        == (rule == best.rule
+          or (best.rivals[..i].has(rule) and err_alike(rule, best.rule, actual, span)))
+    }
+
+    needed = exceptions_to(rival, actual, span)
+    proof same_exceptions(needed, rival, best.exceptions, best.rule, actual, span)
+    if needed == best.exceptions { laws.push(rival) }
+  }
+
+  laws
 }
 
 // The first year, from `earliest` on, from whose start the rule is right until `until` begins.
 fn kept_since(rule: Rule, actual: Timeline, earliest: time.Year, until: time.Year) -> time.Year {
+  require earliest <= until
+  claim earliest <= result <= until and is_kept(rule, actual, result, until)
+  claim every year in earliest..result { not is_kept(rule, actual, year, until) }
+
   var first = until
   while first > earliest {
+    invariant earliest <= first <= until
+      and is_right(rule, actual, new_year(first), new_year(until))
+
     span = Years { first: first - 1, last: first - 1 }.span()
     if first_disagreement(rule.timeline(span), actual, span) is not none { break }
     first -= 1
@@ -42,6 +121,14 @@ fn kept_since(rule: Rule, actual: Timeline, earliest: time.Year, until: time.Yea
 // Returns the first current year if old years have tipped the choice: that is, if `best`, the fit
 // of all of `outer`, has more exceptions in the current years than a fit of those years alone.
 pub fn tipped_since(best: Fit, actual: Timeline, outer: Years, today: Day) -> time.Year? {
+  proved require best.is_best(actual, outer.span())
+  claim if current_years(actual, outer, today) returns years
+      and fit(actual, years.span()) returns other {
+    is_tipped = best.exceptions.count(exception => exception.span.until > new_year(years.first))
+      > other.exceptions.size
+    (result is not none) == is_tipped and if result is some(year) { year == years.first }
+  }
+
   // Each early return only saves a search.
   if best.exceptions.is_empty() { return none }
   current = current_years(actual, outer, today)

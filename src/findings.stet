@@ -4,7 +4,7 @@ import ./calendar { Day, Instant, new_year, seconds_per_day }
 import ./current { tipped_since }
 import ./posix
 import ./region { Region, Years }
-import ./rule { Rule }
+import ./rule { Rule, is_right }
 import ./search { Fit, fit, ranks_as_high }
 import ./ties { Tie, ties }
 import ./timeline { Disagreement, Span, Timeline, first_disagreement }
@@ -21,10 +21,6 @@ pub data Findings {
 
 // How long the rule stays right without its exceptions.
 pub type Outlook = past_the_table | right_until(Instant) | right_to_the_end
-
-spec fn is_right(rule: Rule, table: Timeline, from: Int, until: Int) -> Bool {
-  every instant in from..until { rule.shows(instant) == table.shows(instant) }
-}
 
 spec fn first_errs_at(rule: Rule, table: Timeline, from: Int, at: Int, until: Int) -> Bool {
   from <= at < until and is_right(rule, table, from, at) and rule.shows(at) != table.shows(at)
@@ -71,6 +67,12 @@ pub fn examine(region: Region, range: Years, today: Day) -> Findings {
   }
 
   claim result.is_stale == not is_right(rule, table, new_year(range.last), end)
+  claim result.tipped_since == tipped_since(result.best, table, range, today)
+
+  // A rule with no reason to be checked by hand is safe to ship by itself.
+  claim if result.reasons().is_empty() {
+    is_right(rule, table, start, table_end) and result.best.rivals.is_empty()
+  }
 
   span = range.span()
   best = fit(region.timeline, span)
@@ -114,7 +116,22 @@ fn errs_in_last_year(best: Fit, range: Years) -> Bool {
 // Why a region's rule shouldn't be shipped without a look at its report.
 pub type Reason = wrong_in(Int) | tie_in(Int) | no_tz_string
 
+spec fn is_in_year(instant: Int, year: Int) -> Bool {
+  new_year(year) <= instant < new_year(year + 1)
+}
+
 pub fn Findings.reasons(self) -> List<Reason> {
+  claim every reason: Reason {
+    result.has(reason) == match reason {
+      :wrong_in(year) => @first is some(first) and is_in_year(first.at, year)
+      :tie_in(year) => @tied.size > 0 and is_in_year(@tied[0].differs_at, year)
+      :no_tz_string => posix.tz_string(@best.rule) is none
+    }
+  }
+
+  claim result.is_empty()
+    == (@first is none and @tied.is_empty() and posix.tz_string(@best.rule) is not none)
+
   var reasons = List<Reason>()
   if @first is some(first) { reasons.push(:wrong_in(calendar.year_of(first.at))) }
   if @tied.first() is some(soonest) { reasons.push(:tie_in(calendar.year_of(soonest.differs_at))) }

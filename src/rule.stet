@@ -53,6 +53,10 @@ pub spec fn Rule.shows(self, instant: Int) -> Int {
   }
 }
 
+pub spec fn is_right(rule: Rule, table: Timeline, from: Int, until: Int) -> Bool {
+  every instant in from..until { rule.shows(instant) == table.shows(instant) }
+}
+
 pub spec fn Rule.score(self, actual: Timeline, from: Int, until: Int) -> Score {
   score(instant => @shows(instant), actual, from, until)
 }

@@ -3,7 +3,7 @@ import ./bound as bounds { Bound, matches }
 import ./offset { Offset }
 import ./pattern { Switch, switches_at }
 import ./rule { Offsets, Rule, Seasons }
-import ./timeline { Period, Score, Span, Timeline, covers, exceptions, score_of }
+import ./timeline { Period, Score, Span, Timeline, are_stretches_of, covers, exceptions, score_of }
 
 part proofs/search
 
@@ -63,6 +63,15 @@ pub spec fn Fit.reproduces(self, actual: Timeline, span: Span) -> Bool {
   }
 }
 
+// The periods are just the seconds at which the rule is wrong, each with the actual offset.
+pub spec fn are_exceptions_to(periods: [Period], rule: Rule, actual: Timeline, span: Span) -> Bool {
+  opaque
+
+  are_stretches_of(periods, actual, span) and every instant in span.from..span.until {
+    covers(periods, instant) == (rule.shows(instant) != actual.shows(instant))
+  }
+}
+
 // No rule needs fewer exceptions, and those that need as few are just the rule and its rivals.
 pub spec fn Fit.is_best(self, actual: Timeline, span: Span) -> Bool {
   opaque
@@ -87,6 +96,7 @@ pub spec fn ranks_as_high(rule: Rule, other: Rule, actual: Timeline, span: Span)
 pub fn fit(actual: Timeline, span: Span) -> Fit {
   claim result.exceptions == exceptions(result.rule.timeline(span), actual, span)
   claim result.reproduces(actual, span)
+  claim are_exceptions_to(result.exceptions, result.rule, actual, span)
   claim score_of(result.exceptions, span.from) == score_in(result.rule, actual, span)
   claim result.is_best(actual, span)
   claim result.rivals.all_distinct(rival => rival) and not result.rivals.has(result.rule)
@@ -99,6 +109,7 @@ pub fn fit(actual: Timeline, span: Span) -> Fit {
 
 pub fn exceptions_to(rule: Rule, actual: Timeline, span: Span) -> List<Period> {
   claim score_of(result, span.from) == score_in(rule, actual, span)
+  claim are_exceptions_to(result, rule, actual, span)
 
   predicted = rule.timeline(span)
   proof scores_like_its_timeline(rule, predicted, actual, span)

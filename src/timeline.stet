@@ -172,6 +172,17 @@ spec fn are_separate(periods: [Period]) -> Bool {
   }
 }
 
+// The periods are within `span`, have the actual offsets, and are as few as can be.
+pub spec fn are_stretches_of(periods: [Period], actual: Timeline, span: Span) -> Bool {
+  are_separate(periods) and every period in periods {
+    span.from <= period.span.from
+      and period.span.until <= span.until
+      and every instant in period.span.from..period.span.until {
+        actual.shows(instant) == period.offset
+      }
+  }
+}
+
 // Returns the periods of `span` in which `predicted` is wrong, each with the actual offset.
 pub fn exceptions(predicted: Timeline, actual: Timeline, span: Span) -> List<Period> {
   // A clock that follows the exceptions where they apply, and else the prediction, is never wrong.
