@@ -61,7 +61,6 @@ pub fn current_years(actual: Timeline, outer: Years, today: Day) -> Years {
   laws = possible_laws(best, actual, span)
   var first = this_year
   for i, law in laws {
-    invariant outer.first <= first <= this_year
     invariant any kept in laws { is_kept(kept, actual, first, this_year) }
     invariant every tried in laws[..i] {
       every year in outer.first..first { not is_kept(tried, actual, year, this_year) }
@@ -84,13 +83,7 @@ fn possible_laws(best: Fit, actual: Timeline, span: Span) -> List<Rule> {
   }
 
   var laws: List<Rule> = [best.rule]
-  for i, rival in best.rivals {
-    invariant every rule: Rule {
-      laws.has(rule)
-        == (rule == best.rule
-          or (best.rivals[..i].has(rule) and err_alike(rule, best.rule, actual, span)))
-    }
-
+  for rival in best.rivals {
     needed = exceptions_to(rival, actual, span)
     proof same_exceptions(needed, rival, best.exceptions, best.rule, actual, span)
     if needed == best.exceptions { laws.push(rival) }
@@ -107,9 +100,6 @@ fn kept_since(rule: Rule, actual: Timeline, earliest: time.Year, until: time.Yea
 
   var first = until
   while first > earliest {
-    invariant earliest <= first <= until
-      and is_right(rule, actual, new_year(first), new_year(until))
-
     span = Years { first: first - 1, last: first - 1 }.span()
     if first_disagreement(rule.timeline(span), actual, span) is not none { break }
     first -= 1

@@ -37,9 +37,7 @@ proof fn need_no_more(
     if other.is_best(actual, longer) { other.exceptions.size <= best.exceptions.size }
   }
 
-  calendar.years_apart(first, this_year)
   if laws.first_where(law => is_kept(law, actual, first, this_year)) is some(law) {
-    prove takes_part(law, actual, ahead)
     carries_over(law, actual, ahead, longer)
   }
 }

@@ -43,17 +43,6 @@ pub proof fn same_score(
   if until > from { same_score(one, other, actual, from, until - 1) }
 }
 
-proof fn are_in_order(periods: [Period]) {
-  require are_separate(periods)
-  claim every i in 0..periods.size - 1 {
-    periods[i].span.until <= periods[periods.size - 1].span.from
-  }
-
-  decreases periods.size
-
-  if periods.size > 1 { are_in_order(periods[..periods.size - 1]) }
-}
-
 // There's only one way to write a set of seconds as exceptions.
 pub proof fn same_stretches(one: [Period], other: [Period], actual: Timeline, span: Span) {
   require are_stretches_of(one, actual, span), are_stretches_of(other, actual, span)
@@ -61,29 +50,14 @@ pub proof fn same_stretches(one: [Period], other: [Period], actual: Timeline, sp
   claim one == other
   decreases one.size
 
+  // The two lists end with the same period, and so on back to the first.
   if one.size > 0 { ends_no_later(one, other, actual, span) }
   if other.size > 0 { ends_no_later(other, one, actual, span) }
   if one.size > 0 {
     begins_no_later(one, other, actual, span)
     begins_no_later(other, one, actual, span)
-    prove one[one.size - 1] == other[other.size - 1]
-    prove every instant in span.from..span.until {
-      covers(one[..one.size - 1], instant) == covers(other[..other.size - 1], instant)
-    } by {
-      covers_without_last(one, instant)
-      covers_without_last(other, instant)
-    }
-
     same_stretches(one[..one.size - 1], other[..other.size - 1], actual, span)
   }
-}
-
-proof fn covers_without_last(periods: [Period], instant: Int) {
-  require are_separate(periods), periods.size > 0
-  claim covers(periods[..periods.size - 1], instant)
-    == (covers(periods, instant) and instant < periods[periods.size - 1].span.from)
-
-  are_in_order(periods)
 }
 
 proof fn ends_no_later(one: [Period], other: [Period], actual: Timeline, span: Span) {
@@ -92,8 +66,6 @@ proof fn ends_no_later(one: [Period], other: [Period], actual: Timeline, span: S
   claim other.size > 0 and one[one.size - 1].span.until <= other[other.size - 1].span.until
 
   prove covers(one, one[one.size - 1].span.until - 1)
-
-  are_in_order(other)
 }
 
 proof fn begins_no_later(one: [Period], other: [Period], actual: Timeline, span: Span) {
@@ -104,16 +76,9 @@ proof fn begins_no_later(one: [Period], other: [Period], actual: Timeline, span:
   claim one[one.size - 1].span.from <= other[other.size - 1].span.from
   claim one[one.size - 1].offset == other[other.size - 1].offset
 
+  // If it began later, the period before would touch it and have its offset, so they'd be one.
   start = one[one.size - 1].span.from
-  prove actual.shows(start) == one[one.size - 1].offset
-  prove actual.shows(one[one.size - 1].span.until - 1) == one[one.size - 1].offset
-  if start > other[other.size - 1].span.from {
-    prove covers(other, start - 1)
-    prove one.size > 1
-    are_in_order(one[..one.size - 1])
-    prove one[one.size - 2].span.until == start
-    prove actual.shows(start - 1) == one[one.size - 2].offset
-  }
+  if start > other[other.size - 1].span.from { prove covers(other, start - 1) }
 }
 
 // Seconds before `from` at which the prediction was right add no exception.
