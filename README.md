@@ -31,16 +31,46 @@ is what the local clock shows as it's about to change. A router uses an exceptio
 disagreement" and "Stays right" are about the rule alone, without its exceptions.
 
 Years under an earlier law count as much as recent ones, and can tip the choice to a rule that's a
-day off today's law, with no warning. If you know when the law last changed, give that to `--from`.
+day off today's law. `--current` leaves those years out. Without it, a report that has more
+exceptions in the current years than `--current` would need ends with a warning:
+
+    Warning: another rule needs fewer exceptions from 2013 on. --current finds it.
 
 | Option | Meaning |
 |-|-|
 | `--from YEAR`, `--to YEAR` | Fit only these years. The table's later years still show how long the rule stays right. |
-| `--today DATE` | Look ahead from this date, and not from today. |
+| `--current` | Of those years, fit only the ones under each region's law in force, and list the regions to check by hand. |
+| `--today DATE` | Take this date as today, both to look ahead and to find the current years. |
 | `--all-ties` | List every equally good rule, and not just the first three. |
 
 It exits with 0 after a report, 1 for a mistake in a table, 2 for a wrong option or a file that
 can't be read, and 3 if the output was lost.
+
+## Fitting the law in force
+With `--current`, each region is fitted to its own current years. `--from` and `--to`, or else the
+table's years, set the outer range.
+1. "This year" is today's year, moved to the nearer end of the outer range if it's outside.
+2. The years from this year to the outer range's last are fitted. That gives the chosen rule, and
+   each equally good rule with the very same exceptions.
+3. The current years begin with the earliest year of the outer range from whose start one of those
+   rules, alone, is right at every second until this year begins. That may be this year itself. They
+   end where the outer range does.
+
+The report is the one that `--from` with that first year would give, with one more line under its
+heading, such as `Earlier years left out: 2000 to 2012` or `Earlier years left out: none`. If there
+are several regions, a list of those that need a look follows the last report:
+
+    Check by hand: 2 of 312 regions
+      America/Santiago: tie in 2029
+      Somewhere: wrong in 2027, tie in 2028, no TZ string
+
+"Wrong in" gives the UTC year of the first disagreement, even one after `--to`, and "tie in" the
+year in which the choice among equally good rules first matters. The list doesn't change the exit
+code.
+
+**Its limit:** a table can't tell a new law from a one-off change in its last year. And any past
+one-off ends the current years, which can leave more ties. Chile's late summer of 2022 leaves
+Santiago only the years from 2023, though its law dates from 2019.
 
 ## The input
 It reads the named file, or else standard input. That holds a table like this for each region:
@@ -56,12 +86,14 @@ offset +01:00                     # The offset as the first year begins.
 A time is written as in RFC 3339, with a `T` and not a space after the date. An offset may have
 seconds, as in `-00:44:30`. A `#` begins a comment anywhere, even in a region's name.
 
-All of the tz database from 1800 to 2100 takes about 0.1 s. Tables unlike any real one can take far
-longer: 400 random changes among three offsets take about 20 s, and more take much longer still.
+All of the tz database from 1800 to 2100 takes about 0.2 s, with or without `--current`. Tables
+unlike any real one can take far longer: one fit of 400 random changes among three offsets takes
+about 20 s, and more take much longer still. A report can need up to three fits.
 
 ## What's proved, and what's only tested
 The proofs run from a table's rows to the findings that the report prints, which `examine` in
-src/findings.stet gathers. Most of the lemmas are in src/proofs/.
+src/findings.stet gathers for whichever range it's given, so they hold with `--current` too.
+Most of the lemmas are in src/proofs/.
 
 **Proved,** for every run that ends without a panic:
 - A table's changes are exactly its rows, and no row is dropped or given to another region. An
@@ -80,20 +112,31 @@ src/findings.stet gathers. Most of the lemmas are in src/proofs/.
   clock differently from the chosen rule. The soonest comes first.
 - The rule alone is right until the first disagreement, and wrong at it. The same goes for the
   instant at which "Stays right" ends. If there's no such instant, it's right to the table's end.
-- The rule is marked for the warning exactly if it's wrong at some second of the last year fitted.
+- The rule is marked for the warning about the last year fitted exactly if it's wrong at some second
+  of that year.
+- The current years include this year, end with the outer range, and begin exactly where step 3
+  says. They never need more exceptions than a fit from this year does.
+- The rule is marked for the warning about old years, with the first current year, exactly if more
+  of its exceptions reach into the current years than a fit of those years needs.
+- A region has each reason to be checked exactly if its findings have that disagreement, that tie or
+  no TZ string, and the reason's year is right. If it has no reason, its rule alone is right from
+  the range's start to the table's end, and no other is equally good.
 
 **Only tested:**
 - Splitting the input into lines, dropping comments, reading a table's three heading lines, refusing
   a fraction of a second, and that a correct table is accepted. A row's time and offset mean what
   Stet's standard library reads them as.
-- Passing the options and today's date on to `examine`.
+- Passing the options, today's date and the current years on to `examine`.
+- That the list names just the regions that have a reason, in order, and agrees with their printed
+  reports. That a report with `--current` never warns about old years.
 - Which of two patterns is the more usual, and that years outside the range don't decide between
   rules that the tie-breaks leave level.
 - Printing the findings, including the rule's words, its TZ string and the count of days. Tests read
   the report back, and try every pattern as words and as a TZ string. A script plays a router for
   every real zone, with the printed TZ string and exceptions and the system's C library.
-- That a run ends, and doesn't panic. The search is also compared with a slow, plain model, on real
-  tables and on invented ones with several laws and offsets.
+- That a run ends, and doesn't panic. The search and the current years are also compared with a
+  slow, plain model, on real tables and on invented ones with several laws and offsets. A script
+  times the whole tz database.
 
 **Checked on every run,** with a panic in place of a wrong answer: that no number overflows, and
 that each equally good rule does differ from the chosen one within the calendar's 400-year cycle.
