@@ -16,6 +16,10 @@ None. The owner has settled the earlier ones, and their answers are among the ru
 9. All that a report promises holds with `--current` too, for the range in its heading.
 10. A region is on the "Check by hand" list exactly if its report shows a first disagreement, an
     equally good rule or no TZ string.
+11. With `--tz-only`, each line's TZ string is exactly the one in that region's report, with the
+    same options.
+12. With `--tz-only`, standard output has one line for every region, in input order, or is empty.
+    Only a write that fails or is interrupted can leave part of it, and the exit code is then not 0.
 
 ## Other rules
 - One exception is an unbroken stretch of time in which the rule is wrong and the real offset stays
@@ -47,7 +51,10 @@ None. The owner has settled the earlier ones, and their answers are among the ru
 - With `--current`, the line under the heading names only the years left out of the outer range,
   and not those that `--from` had left out already.
 - The "Check by hand" list is printed only with `--current` and several regions, even if it's
-  empty. It keeps the input's order, and doesn't change the exit code.
+  empty, and never with `--tz-only`. It keeps the input's order, and doesn't change the exit code.
+- `--tz-only` goes by the chosen rule alone. If that has no TZ string, an equally good rule that has
+  one doesn't stand in for it. `--all-ties` is accepted, and changes nothing.
+- When `--tz-only` prints its table, standard error is empty, even if a report would have a warning.
 - There's no TZ string for a rule whose switch can cross New Year, by UTC or by local time.
 - A table is refused for a repeated region, two changes at one instant, a change outside its years,
   a fraction of a second, or a change that leaves the offset as it was.
