@@ -1,12 +1,12 @@
 // clockfit [OPTIONS] [FILE]
 //
-// Reads tables of clock changes, and prints a report on each region.
+// Reads tables of clock changes, and prints a report on each region, or just its TZ string.
 import cli
 import io
 import system
 import time
 import ./region { Region, Years, parse_regions }
-import ./report { checklist, report }
+import ./report { Report, checklist, report, tz_table }
 
 // Fits a short yearly daylight saving rule to each region's clock changes.
 // It reads FILE, or else standard input, which holds one or more tables like this:
@@ -21,6 +21,9 @@ import ./report { checklist, report }
 // one of them is exactly right. After several regions' reports, it lists those to check by hand.
 // A table can't tell a new law from a one-off change in its last year, and any past one-off ends
 // the current years, which can leave more ties.
+//
+// --tz-only prints a table for a build to read, with no exceptions, ties or warnings. If any
+// region's rule has no TZ string, it prints no table, and exits with 2.
 data Options {
   file: cli.FileOrDash?,
   from: time.Year?,   // the first year to fit (default: the table's first)
@@ -28,6 +31,7 @@ data Options {
   current: Bool,      // of those years, fit only the ones under each region's law in force
   today: time.Date?,  // the date to look ahead from (default: today, in UTC)
   all_ties: Bool,     // list every equally good rule, and not just the first few
+  tz_only: Bool,      // in place of each report, print the region's name, a tab and its TZ string
 } where (from else 0) <= (to else 9999), "--from is after --to"
 
 Options is cli.Cli {
@@ -49,7 +53,20 @@ fn outer_range(region: Region, options: Options) -> Years {
   }
 }
 
-// Nothing is printed unless every region gets its report.
+fn output_for(reports: [Report], options: Options) -> Text {
+  if options.tz_only {
+    return tz_table(reports) catch missing {
+      message = "{missing.region_name}: its rule has no TZ string"
+      fail Failure { exit_code: bad_request, message }
+    }
+  }
+
+  var output = reports.map(one => one.text).join("\n")
+  if options.current and reports.size > 1 { output.add("\n{checklist(reports)}") }
+  output
+}
+
+// Nothing is printed unless every region gets its report, or its line of the table.
 fn run(options: Options) {
   claim before io.with_stdout(_) { parse_regions returned _ }
   claim never uses Stdout except [io.with_stdout]
@@ -70,8 +87,7 @@ fn run(options: Options) {
     report(region, outer_range(region, options), today, options.all_ties, options.current)
   })
 
-  var output = reports.map(one => one.text).join("\n")
-  if options.current and reports.size > 1 { output.add("\n{checklist(reports)}") }
+  output = output_for(reports, options)
   io.with_stdout(print => print(output)) catch e {
     fail Failure { exit_code: lost_output, message: "the report is incomplete: {e}" }
   }

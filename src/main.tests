@@ -1,6 +1,6 @@
 // These tests run the real main on a simulated machine.
 import time
-import server/scenarios { CommandResult, run_command, start_command }
+import server/scenarios { CommandResult, run_command, start_command, write_file }
 import ./samples { real_table }
 
 const japan = "region Japan\nyears 2020 2030\noffset +09:00\n"
@@ -535,4 +535,83 @@ test "the warning about old years comes after the one about the last year" with 
     Warning: another rule needs fewer exceptions from 2023 on. --current finds it.
     """
   expect_report("", input, expected, "2027-01-07")
+}
+
+const kolkata = "region Asia/Kolkata\nyears 2016 2027\noffset +05:30\n"
+const berlin_line = "Europe/Berlin\t<+01>-1<+02>,M3.5.0,M10.5.0/3"
+
+// Its summer ends as the local year does, so its rule has no TZ string.
+fn summer_until_new_year(name: Str) -> Text {
+  var text = "region {name}\nyears 2016 2027\noffset +01:00\n"
+  for year in 2016..=2027 {
+    text.add("{year}-06-01T01:00:00Z +02:00\n{year}-12-31T22:00:00Z +01:00\n")
+  }
+
+  text
+}
+
+test "--tz-only gives one region its name, a tab and its TZ string" with scenarios {
+  expect_report("--tz-only", real_table("Europe/Berlin", 2016, 2027), berlin_line, "2027-01-07")
+}
+
+test "--tz-only keeps the input's order, and writes a name as a heading does" with scenarios {
+  name = each("Lord   Howe Island  # Half an hour of summer time.", "Lord\tHowe \t Island\r")
+  lord_howe = real_table("Australia/Lord_Howe", 2016, 2027).replace("Australia/Lord_Howe", name)
+  expected = "{berlin_line}\n"
+    + "Lord Howe Island\t<+1030>-10:30<+11>-11,M10.1.0,M4.1.0\n"
+    + "Asia/Kolkata\t<+0530>-5:30\n"
+  with_tool(() => {
+    write_file("zones.txt", "{real_table("Europe/Berlin", 2016, 2027)}\n{lord_howe}\n{kolkata}")
+    expect run_command("--tz-only --today 2027-01-07 zones.txt")
+      == CommandResult { stdout: expected }
+  })
+}
+
+test "--tz-only with --current has no note about hours, and no list" with scenarios {
+  input = real_table("Asia/Jerusalem", 2000, 2027)
+    + real_table("America/Mexico_City", 2010, 2027)
+    + real_table("America/New_York", 2000, 2027)
+  expected = "Asia/Jerusalem\t<+02>-2<+03>,M3.4.4/26,M10.5.0\n"
+    + "America/Mexico_City\t<-06>6\n"
+    + "America/New_York\t<-05>5<-04>,M3.2.0,M11.1.0"
+  expect_report("--current --tz-only", input, expected, "2027-01-07")
+}
+
+test "--tz-only fits the years of --from and --to" with scenarios {
+  input = real_table("Asia/Tehran", 2015, 2027) + real_table("America/Mexico_City", 2015, 2027)
+  expected = "Asia/Tehran\t<+0330>-3:30\nAmerica/Mexico_City\t<-06>6"
+  expect_report("--tz-only --from 2023 --to 2026", input, expected, "2027-01-07")
+}
+
+test "--tz-only prints nothing if a rule has no TZ string, and names the first" with scenarios {
+  input = kolkata + summer_until_new_year("Somewhere") + summer_until_new_year("Elsewhere")
+  message = "Somewhere: its rule has no TZ string"
+  expect_refusal("--tz-only --today 2027-01-07", input, 2, message)
+}
+
+test "--tz-only refuses a rule with no TZ string wherever it comes" with scenarios {
+  input = each("", japan) + new_year_island(2016, 2027) + each("", kolkata)
+  message = "New Year Island: its rule has no TZ string"
+  expect_refusal(each("--tz-only", "--tz-only --current"), input, 2, message)
+}
+
+test "a mistake in a later table comes before a missing TZ string" with scenarios {
+  input = summer_until_new_year("Somewhere")
+    + "\nregion Broken\nyears 2020 2027\noffset +01:00\n2024-03-31T01:00:00Z +01:00\n"
+  message = "line 32: the clock already has this offset, so a change may be missing"
+  expect_refusal("--tz-only --today 2027-01-07", input, 1, message)
+}
+
+test "a range that a later table doesn't cover comes before a missing TZ string" with scenarios {
+  input = summer_until_new_year("Somewhere") + kolkata.replace("2016", "2020")
+  message = "Asia/Kolkata: --from and --to have to be within the table's years, 2020 to 2027"
+  expect_refusal("--tz-only --from 2016 --today 2027-01-07", input, 2, message)
+}
+
+test "the help describes --tz-only" with scenarios {
+  with_tool(() => {
+    help = run_command("--help").stdout.words().list().join(" ")
+    expect help.contains("--tz-only in place of each report, print the region's name, a tab and")
+    expect help.contains("has no TZ string, it prints no table, and exits with 2")
+  })
 }

@@ -3,7 +3,7 @@ import ./calendar { Day, date_text, instant_text, seconds_per_day }
 import ./current { current_years }
 import ./findings { Findings, Reason, examine }
 import ./offset { offset_text }
-import ./posix
+import ./posix { TzString }
 import ./region { Region, Years }
 import ./rule { Rule }
 import ./ties { Tie }
@@ -11,7 +11,7 @@ import ./timeline { Disagreement, Period }
 
 const usual_ties_listed = 3
 
-pub data Report { region_name: Text, text: Text, reasons: List<Reason> }
+pub data Report { region_name: Text, text: Text, reasons: List<Reason>, tz: TzString? }
 
 pub fn report(
   region: Region,
@@ -22,17 +22,18 @@ pub fn report(
 ) -> Report {
   range = if is_current { current_years(region.timeline, outer, today) } else { outer }
   found = examine(region, range, today)
+  tz = posix.tz_string(found.best.rule)
   text = "{region.name}, {range.first} to {range.last}\n"
     + (if is_current { left_out_line(outer, range) } else { "" })
     + "Rule: {rule_lines(found.best.rule, indent: "  ")}"
-    + tz_line(found.best.rule)
+    + tz_line(tz)
     + exception_lines(found.best.exceptions)
     + disagreement_line(found.first, region)
     + outlook_line(found, region)
     + tie_lines(found.tied, if lists_all_ties { found.tied.size } else { usual_ties_listed })
     + (if found.is_stale { staleness_warning(range) } else { "" })
     + if found.tipped_since is some(year) { old_years_warning(year) } else { "" }
-  Report { region_name: region.name, text, reasons: found.reasons() }
+  Report { region_name: region.name, text, reasons: found.reasons(), tz }
 }
 
 fn left_out_line(outer: Years, range: Years) -> Text {
@@ -53,8 +54,8 @@ fn rule_lines(rule: Rule, indent: Str) -> Text {
   }
 }
 
-fn tz_line(rule: Rule) -> Text {
-  tz = posix.tz_string(rule)
+fn tz_line(tz_string: TzString?) -> Text {
+  tz = tz_string
     else return "TZ string: none, since C libraries mishandle a change so close to New Year\n"
   caveat = if tz.needs_extension { " (needs hours past 24, as in RFC 8536)" } else { "" }
   "TZ string: {tz.text}{caveat}\n"
@@ -140,4 +141,18 @@ fn reason_words(reason: Reason) -> Text {
     :tie_in(year) => "tie in {year}"
     :no_tz_string => "no TZ string"
   }
+}
+
+pub data NoTzString { region_name: Text }
+
+// A line for each region, for a build to read. It's made from the reports so that it can't disagree
+// with them.
+pub fn tz_table(reports: [Report]) -> Text {
+  var lines = ""
+  for one in reports {
+    tz = one.tz else fail NoTzString { region_name: one.region_name }
+    lines.add("{one.region_name}\t{tz.text}\n")
+  }
+
+  lines
 }
