@@ -1,7 +1,8 @@
 // These tests run the real main on a simulated machine.
 import time
 import server/scenarios { CommandResult, run_command, start_command, write_file }
-import ./samples { real_table }
+import ./invented { Eras, region_of_eras }
+import ./samples { real_table, table_text }
 
 const japan = "region Japan\nyears 2020 2030\noffset +09:00\n"
 
@@ -614,4 +615,65 @@ test "the help describes --tz-only" with scenarios {
     expect help.contains("--tz-only in place of each report, print the region's name, a tab and")
     expect help.contains("has no TZ string, it prints no table, and exits with 2")
   })
+}
+
+// What --tz-only has to do, as a script would work it out from the printed reports.
+fn scraped(reports: CommandResult) -> CommandResult {
+  if reports.exit_code != 0 { return reports }
+  var stdout = ""
+  for text in reports.stdout.split_text("\n\n") {
+    if text.starts_with("Check by hand:") { continue }
+    (name, _) = text.lines()[0].cut_last(',')
+    (_, some(rest)) = text.cut_text("\nTZ string: ") else panic("a report has that line")
+    tz = rest.words().list()[0]
+    if tz == "none," {
+      return CommandResult { exit_code: 2, stderr: "clockfit: {name}: its rule has no TZ string\n" }
+    }
+
+    stdout.add("{name}\t{tz}\n")
+  }
+
+  CommandResult { stdout }
+}
+
+fn expect_table_matches_reports(options: Str, input: Str) {
+  with_tool(() => {
+    expect run_command("--tz-only {options}", input: input)
+      == scraped(run_command(options, input: input))
+  })
+}
+
+test "--tz-only agrees with real regions' reports, whatever the other options" with scenarios {
+  input = real_table("Asia/Jerusalem", 2008, 2027)
+    + real_table("America/Mexico_City", 2015, 2027)
+    + renamed_berlin("Büsingen, am Hochrhein", 2016, 2027)
+  options = each("--today 2019-06-01", "--today 2027-01-07 --all-ties")
+    + each("", " --current")
+    + each("", " --from 2022", " --to 2021", " --from 2010")
+  expect_table_matches_reports(options, input)
+}
+
+test "--tz-only agrees with the reports on tables with several laws" (
+  one: Eras,
+  other: Eras,
+  years_on: u8,
+  is_current: Bool,
+) with scenarios {
+  set_time_limit(120s)
+  input =
+    table_text(region_of_eras(one)) + table_text(Region { ..region_of_eras(other), name: "Other" })
+  today = "--today {1995 + Int(years_on) % 16}-06-01"
+  expect_table_matches_reports(if is_current { "{today} --current" } else { today }, input)
+}
+
+test "an equally good rule doesn't stand in for one with no TZ string" with scenarios {
+  // The evening of December's last Sunday can be New Year by UTC, but that of its fourth can't.
+  input = "region Late\nyears 2027 2027\noffset -05:00\n"
+    + "2027-06-06T07:00:00Z -04:00\n2027-12-27T00:00:00Z -05:00\n"
+  with_tool(() => {
+    output = run_command("--all-ties", input: input).stdout
+    expect output.contains("\n    until the fourth Sunday of December at 20:00\n")
+  })
+
+  expect_refusal("--tz-only --all-ties", input, 2, "Late: its rule has no TZ string")
 }

@@ -23,8 +23,13 @@ pub fn real_region(name: Str, first: Int, last: Int) -> Region {
 }
 
 pub fn real_table(name: Str, first: Int, last: Int) -> Text {
-  timeline = real_region(name, first, last).timeline
-  var text = "region {name}\nyears {first} {last}\noffset {offset_text(timeline.initial)}\n"
+  table_text(real_region(name, first, last))
+}
+
+pub fn table_text(region: Region) -> Text {
+  Region { name, years, timeline } = region
+  var text =
+    "region {name}\nyears {years.first} {years.last}\n" + "offset {offset_text(timeline.initial)}\n"
   for change in timeline.changes {
     text.add("{calendar.instant_text(change.at)} {offset_text(change.offset)}\n")
   }

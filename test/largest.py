@@ -29,6 +29,7 @@ def report_on(choose_day, *options):
 random.seed(1)
 lawful = report_on(last_sunday)
 assert "TZ string: <+01>-1<+02>,M3.5.0,M10.5.0/3\nExceptions: none\n" in lawful, lawful
+assert report_on(last_sunday, "--tz-only") == "Long\t<+01>-1<+02>,M3.5.0,M10.5.0/3\n"
 
 # With no pattern, a seasonal rule needs nearly two exceptions a year, and a constant one needs one.
 lawless = report_on(any_day)

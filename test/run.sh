@@ -29,7 +29,11 @@ expect_exit 0 "$PROGRAM" in
 expect_text out 'from the last Sunday of March at 02:00'
 expect_text out 'Exceptions: none'
 
+expect_exit 0 "$PROGRAM" --tz-only in
+printf 'Europe/Berlin\t<+01>-1<+02>,M3.5.0,M10.5.0/3\n' | cmp - out
+
 if [ -w /dev/full ]; then
+  expect_exit 3 sh -c '"$PROGRAM" --tz-only in > /dev/full'
   expect_exit 3 sh -c '"$PROGRAM" in > /dev/full'
   expect_text err 'the report is incomplete'
 fi

@@ -1,6 +1,6 @@
 #!/usr/bin/env python3
 """Fits every zone on this system from 1800 to 2100 in one run, with and without --current. Each
-run has to take under a second, and the list has to agree with the reports."""
+run has to take under a second, and the list and --tz-only have to agree with the reports."""
 import concurrent.futures
 import datetime
 import os
@@ -53,6 +53,11 @@ def reasons_in(report):
     return ", ".join(wrong + tie + ["no TZ string"] * ("TZ string: none" in report))
 
 
+def table_from(reports):
+    strings = [re.search(r"\nTZ string: (\S+)", report)[1] for report in reports]
+    return "".join(f"{zone}\t{string}\n" for zone, string in zip(zones, strings, strict=True))
+
+
 zones = sorted(zoneinfo.available_timezones())
 if not zones or not shutil.which("zdump"):
     with open(os.environ["SKIP_FILE"], "w") as reason:
@@ -64,9 +69,13 @@ with concurrent.futures.ThreadPoolExecutor(4) as pool:
 
 assert tables.count("Z ") > 10_000, "too few changes were found to trust this test"
 for options in ([], ["--to", "2027"]):
-    assert len(run(tables, *options)) == len(zones)
+    reports = run(tables, *options)
+    assert len(reports) == len(zones)
+    assert run(tables, "--tz-only", *options) == [table_from(reports)]
 
     *reports, checklist = run(tables, "--current", *options)
+    assert run(tables, "--tz-only", "--current", *options) == [table_from(reports)]
+
     reasons = {zone: reasons_in(report) for zone, report in zip(zones, reports, strict=True)}
     listed = [f"  {zone}: {words}\n" for zone, words in reasons.items() if words]
     heading = f"Check by hand: {len(listed)} of {len(zones)} regions\n"
