@@ -5,8 +5,9 @@ import cli
 import io
 import system
 import time
+import ./calendar { Day }
 import ./region { Region, Years, parse_regions }
-import ./report { Report, checklist, report, tz_table }
+import ./report { Report, checklist, is_table_of, report, tz_table }
 
 // Fits a short yearly daylight saving rule to each region's clock changes.
 // It reads FILE, or else standard input, which holds one or more tables like this:
@@ -53,7 +54,31 @@ fn outer_range(region: Region, options: Options) -> Years {
   }
 }
 
+fn reports_on(regions: [Region], options: Options, today: Day) -> List<Report> {
+  claim if succeeds {
+    result.size == regions.size and every i, one in result { one.region_name == regions[i].name }
+  }
+
+  // --tz-only has no part in the choice of years or of a rule.
+  claim if succeeds {
+    every i, region in regions {
+      region.years.narrowed(options.from, options.to) is some(outer)
+        and result[i] == report(region, outer, today, options.all_ties, options.current)
+    }
+  }
+
+  regions.map(region => {
+    report(region, outer_range(region, options), today, options.all_ties, options.current)
+  })
+}
+
 fn output_for(reports: [Report], options: Options) -> Text {
+  claim if options.tz_only and reports.any(one => one.tz is none) {
+    fails Failure { exit_code: bad_request, .. }
+  } else {
+    succeeds and if options.tz_only { is_table_of(result.bytes, reports) }
+  }
+
   if options.tz_only {
     return tz_table(reports) catch missing {
       message = "{missing.region_name}: its rule has no TZ string"
@@ -72,6 +97,15 @@ fn run(options: Options) {
   claim never uses Stdout except [io.with_stdout]
   claim if parse_regions failed _ { fails Failure { exit_code: bad_table, .. } }
 
+  claim before io.with_stdout(_) { output_for returned _ }
+  claim if succeeds and options.tz_only {
+    any parse_regions(_) returned regions {
+      any reports_on(fitted, _, _) returned reports {
+        fitted == regions and io.printed() is some(table) and is_table_of(table, reports)
+      }
+    }
+  }
+
   path = if options.file is some(file) { file.path() } else { none }
   input = io.reader_or_stdin(path).read_all() catch e {
     fail Failure { exit_code: bad_request, message: "{e}" }
@@ -83,11 +117,7 @@ fn run(options: Options) {
   }
 
   today = (options.today else time.date(Clock.now())).day_number()
-  reports = regions.map(region => {
-    report(region, outer_range(region, options), today, options.all_ties, options.current)
-  })
-
-  output = output_for(reports, options)
+  output = output_for(reports_on(regions, options, today), options)
   io.with_stdout(print => print(output)) catch e {
     fail Failure { exit_code: lost_output, message: "the report is incomplete: {e}" }
   }

@@ -20,12 +20,20 @@ pub fn report(
   lists_all_ties: Bool = false,
   is_current: Bool = false,
 ) -> Report {
-  range = if is_current { current_years(region.timeline, outer, today) } else { outer }
+  claim result.region_name == region.name
+  claim result.text.contains(tz_line(result.tz))
+  claim if fitted_years(region, outer, today, is_current) returns years
+      and examine(region, years, today) returns findings {
+    result.tz == posix.tz_string(findings.best.rule)
+  }
+
+  range = fitted_years(region, outer, today, is_current)
   found = examine(region, range, today)
   tz = posix.tz_string(found.best.rule)
-  text = "{region.name}, {range.first} to {range.last}\n"
+  opening = "{region.name}, {range.first} to {range.last}\n"
     + (if is_current { left_out_line(outer, range) } else { "" })
     + "Rule: {rule_lines(found.best.rule, indent: "  ")}"
+  text = opening
     + tz_line(tz)
     + exception_lines(found.best.exceptions)
     + disagreement_line(found.first, region)
@@ -33,7 +41,12 @@ pub fn report(
     + tie_lines(found.tied, if lists_all_ties { found.tied.size } else { usual_ties_listed })
     + (if found.is_stale { staleness_warning(range) } else { "" })
     + if found.tipped_since is some(year) { old_years_warning(year) } else { "" }
+  prove appears_at(text, tz_line(tz), opening.size)
   Report { region_name: region.name, text, reasons: found.reasons(), tz }
+}
+
+fn fitted_years(region: Region, outer: Years, today: Day, is_current: Bool) -> Years {
+  if is_current { current_years(region.timeline, outer, today) } else { outer }
 }
 
 fn left_out_line(outer: Years, range: Years) -> Text {
@@ -55,6 +68,13 @@ fn rule_lines(rule: Rule, indent: Str) -> Text {
 }
 
 fn tz_line(tz_string: TzString?) -> Text {
+  claim if tz_string is some(tz) {
+    result == "TZ string: {tz.text}\n"
+      or result == "TZ string: {tz.text} (needs hours past 24, as in RFC 8536)\n"
+  } else {
+    result.starts_with("TZ string: none,")
+  }
+
   tz = tz_string
     else return "TZ string: none, since C libraries mishandle a change so close to New Year\n"
   caveat = if tz.needs_extension { " (needs hours past 24, as in RFC 8536)" } else { "" }
@@ -145,9 +165,23 @@ fn reason_words(reason: Reason) -> Text {
 
 pub data NoTzString { region_name: Text }
 
+// Each report has a TZ string, and the output is just their lines, in order.
+pub spec fn is_table_of(output: [u8], reports: [Report]) -> Bool {
+  (every one in reports { one.tz is not none })
+    and output == reports.flat_map(one => {
+      if one.tz is some(tz) { "{one.region_name}\t{tz.text}\n".bytes } else { [] }
+    })
+}
+
 // A line for each region, for a build to read. It's made from the reports so that it can't disagree
 // with them.
 pub fn tz_table(reports: [Report]) -> Text {
+  claim if reports.first_where(one => one.tz is none) is some(first) {
+    fails NoTzString { region_name: first.region_name }
+  } else {
+    succeeds and is_table_of(result.bytes, reports)
+  }
+
   var lines = ""
   for one in reports {
     tz = one.tz else fail NoTzString { region_name: one.region_name }
