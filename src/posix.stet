@@ -14,6 +14,9 @@ const first_extended_time = 25 * 3600
 // Returns none if a switch can fall outside its own year. C libraries look at one year's switches
 // at a time, so they would make that change late, or not at all.
 pub fn tz_string(rule: Rule) -> TzString? {
+  // No string can add a line or a column to the table that --tz-only prints.
+  tested claim if result is some(tz) { not tz.text.has('\n') and not tz.text.has('\t') }
+
   match rule {
     :constant(offset) => TzString { text: name(offset) + hours(-offset), needs_extension: false }
     :seasonal(seasons) => if seasons.keeps_within_each_year() { seasonal(seasons) } else { none }

@@ -154,6 +154,9 @@ pub fn parse_regions(input: [u8]) -> List<Region> {
 }
 
 fn parse_name(line: Line) -> Text {
+  // No name can add a line or a column to the table that --tz-only prints.
+  claim if succeeds { not result.chars.any(char => char is '\n' | '\r' | '\t') }
+
   words = line.text.words().list()
   ["region", _, ..] = words else fail line.mistake(:expected_region)
   name = words[1..].join(" ")
