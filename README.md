@@ -42,9 +42,10 @@ exceptions in the current years than `--current` would need ends with a warning:
 | `--current` | Of those years, fit only the ones under each region's law in force, and list the regions to check by hand. |
 | `--today DATE` | Take this date as today, both to look ahead and to find the current years. |
 | `--all-ties` | List every equally good rule, and not just the first three. |
+| `--tz-only` | In place of each report, print one line with the region's name, a tab and its TZ string. |
 
-It exits with 0 after a report, 1 for a mistake in a table, 2 for a wrong option or a file that
-can't be read, and 3 if the output was lost.
+It exits with 0 after a report, 1 for a mistake in a table, 2 for a wrong option, a file that
+can't be read or a TZ string that `--tz-only` can't give, and 3 if the output was lost.
 
 ## Fitting the law in force
 With `--current`, each region is fitted to its own current years. `--from` and `--to`, or else the
@@ -72,6 +73,26 @@ code.
 one-off ends the current years, which can leave more ties. Chile's late summer of 2022 leaves
 Santiago only the years from 2023, though its law dates from 2019.
 
+## A table for a firmware build
+With `--tz-only`, each region gets one line, in input order: its name, one tab and its TZ string.
+
+    Europe/Berlin	<+01>-1<+02>,M3.5.0,M10.5.0/3
+    Asia/Kolkata	<+0530>-5:30
+
+The name is written as in a report's heading, so it may have spaces, but never a tab. The string is
+the one in the report with the same options, without the note about hours past 24. Every line ends
+with a newline, and standard output holds nothing else, even with `--current`.
+
+If any region's rule has no TZ string, nothing is printed on standard output, the exit code is 2,
+and standard error names the first such region. A mistake in a table, or a wrong option, comes
+before this.
+
+    clockfit: Somewhere: its rule has no TZ string
+
+A build should use the output only if the exit code is 0, since a write that's cut short, as by a
+full disk, can leave part of it. The table doesn't show exceptions, ties or warnings, so a string in
+it may not be right all year. To see those, run the same command without `--tz-only`.
+
 ## The input
 It reads the named file, or else standard input. That holds a table like this for each region:
 
@@ -88,7 +109,8 @@ seconds, as in `-00:44:30`. A `#` begins a comment anywhere, even in a region's 
 
 All of the tz database from 1800 to 2100 takes about 0.2 s, with or without `--current`. Tables
 unlike any real one can take far longer: one fit of 400 random changes among three offsets takes
-about 20 s, and more take much longer still. A report can need up to three fits.
+about 20 s, and more take much longer still. A report can need up to three fits, and `--tz-only`
+takes as long as the reports do.
 
 ## What's proved, and what's only tested
 The proofs run from a table's rows to the findings that the report prints, which `examine` in
@@ -121,12 +143,19 @@ Most of the lemmas are in src/proofs/.
 - A region has each reason to be checked exactly if its findings have that disagreement, that tie or
   no TZ string, and the reason's year is right. If it has no reason, its rule alone is right from
   the range's start to the table's end, and no other is equally good.
+- A run with `--tz-only` that succeeds has printed just each region's name, a tab, its TZ string and
+  a newline, in input order. Each string is the chosen rule's, and is the one on the "TZ string"
+  line of that region's report with the same options. If a rule has none, nothing is printed.
+- A name that has a tab, an LF or a CR is never accepted.
 
 **Only tested:**
 - Splitting the input into lines, dropping comments, reading a table's three heading lines, refusing
   a fraction of a second, and that a correct table is accepted. A row's time and offset mean what
   Stet's standard library reads them as.
 - Passing the options, today's date and the current years on to `examine`.
+- With `--tz-only`, that a TZ string has no tab or newline, and the exit code, the message and the
+  order of refusals. Tests compare its output with the printed reports, on invented tables and on
+  every real zone.
 - That the list names just the regions that have a reason, in order, and agrees with their printed
   reports. That a report with `--current` never warns about old years.
 - Which of two patterns is the more usual, and that years outside the range don't decide between
