@@ -113,9 +113,9 @@ about 20 s, and more take much longer still. A report can need up to three fits,
 takes as long as the reports do.
 
 ## What's proved, and what's only tested
-The proofs run from a table's rows to the findings that the report prints, which `examine` in
-src/findings.stet gathers for whichever range it's given, so they hold with `--current` too.
-Most of the lemmas are in src/proofs/.
+The proofs cover what a report finds, with or without `--current`. Writing those findings out, in
+words or as a TZ string, is only tested. The main claims are on `examine` in src/findings.stet, and
+most of the lemmas are in src/proofs/.
 
 **Proved,** for every run that ends without a panic:
 - A table's changes are exactly its rows, and no row is dropped or given to another region. An
@@ -125,44 +125,47 @@ Most of the lemmas are in src/proofs/.
   year. The rule changes the clock at those switches and at no other time.
 - With its exceptions, the rule gives the table's offset at every second of the range. No exception
   covers a second at which the rule was right, and none is split in two.
-- No rule that takes part needs fewer exceptions, including those that the search skips. A rule with
-  summer time takes part if each of its switches matches a change between its two offsets. NOTES.md
-  has the details, and says what counts as one exception.
-- The equally good rules are exactly the others that need as few, and each is found once. None of
-  them beats the chosen rule on the tie-breaks in NOTES.md.
-- Each one's date is the first instant, after the range and from today on, at which it sets the
-  clock differently from the chosen rule. The soonest comes first.
-- The rule alone is right until the first disagreement, and wrong at it. The same goes for the
-  instant at which "Stays right" ends. If there's no such instant, it's right to the table's end.
-- The rule is marked for the warning about the last year fitted exactly if it's wrong at some second
-  of that year.
-- The current years include this year, end with the outer range, and begin exactly where step 3
-  says. They never need more exceptions than a fit from this year does.
-- The rule is marked for the warning about old years, with the first current year, exactly if more
-  of its exceptions reach into the current years than a fit of those years needs.
-- A region has each reason to be checked exactly if its findings have that disagreement, that tie or
-  no TZ string, and the reason's year is right. If it has no reason, its rule alone is right from
-  the range's start to the table's end, and no other is equally good.
+- No competing rule needs fewer exceptions. Each offset in the range competes as a constant rule. A
+  rule with summer time competes if each of its switches matches a change in the range between its
+  two offsets. NOTES.md has the details, and says what counts as one exception.
+- The equally good rules are exactly the other competing rules that need as few, and each is found
+  once. None of them beats the chosen rule on the tie-breaks in NOTES.md.
+- An equally good rule's date is the first instant, after the range and from today on, at which it
+  sets the clock differently from the chosen rule. The soonest comes first. Without their
+  exceptions, the two rules may also differ within the range, and that isn't reported.
+- The rule alone is right from the range's start until the first disagreement, and wrong at it. The
+  same goes for "Stays right", from the date that it names. If either finds no disagreement, the
+  rule is right to the table's end.
+- The warning about the last year fitted is due exactly if the rule alone is wrong at some second of
+  that year.
+- The current years include this year, end with the outer range, and begin exactly where step 3 of
+  "Fitting the law in force" says. They never need more exceptions than a fit from this year does.
+- The warning about old years is due exactly if the rule has more exceptions in the current years
+  than a fit of those years alone needs. The year that it names is the first current year.
+- A region's reasons to be checked by hand are exactly its first disagreement and its soonest tie,
+  each with the right year, and the lack of a TZ string. If it has no reason, its rule alone is
+  right from the range's start to the table's end, and no other is equally good.
 - A run with `--tz-only` that succeeds has printed just each region's name, a tab, its TZ string and
-  a newline, in input order. Each string is the chosen rule's, and is the one on the "TZ string"
-  line of that region's report with the same options. If a rule has none, nothing is printed.
-- A name that has a tab, an LF or a CR is never accepted.
+  a newline, in input order. Each string is made from the chosen rule, and is the one in that
+  region's report. If a region has no TZ string, nothing is printed.
+- A name is never printed with a tab, an LF or a CR in it.
 
 **Only tested:**
+- That a TZ string means the same as its rule and has no tab or newline, and which rules have none.
+  Tests try every pattern as a TZ string. A script plays a router for every real zone, with the
+  printed TZ string and exceptions and the system's C library.
+- Printing the rest of a report, including the rule's words, the warnings and the count of days.
+  Tests read the report back, and try every pattern as words.
 - Splitting the input into lines, dropping comments, reading a table's three heading lines, refusing
   a fraction of a second, and that a correct table is accepted. A row's time and offset mean what
   Stet's standard library reads them as.
-- Passing the options, today's date and the current years on to `examine`.
-- With `--tz-only`, that a TZ string has no tab or newline, and the exit code, the message and the
-  order of refusals. Tests compare its output with the printed reports, on invented tables and on
-  every real zone.
-- That the list names just the regions that have a reason, in order, and agrees with their printed
-  reports. That a report with `--current` never warns about old years.
+- That the fit uses the options that you gave and today's date, with or without `--tz-only`.
+- With `--tz-only`, the exit code, the message and the order of refusals. Tests also compare its
+  output with the printed reports, on invented tables and on every real zone.
+- That the "Check by hand" list names just the regions that have a reason, in order, and agrees with
+  their printed reports. That a report with `--current` never warns about old years.
 - Which of two patterns is the more usual, and that years outside the range don't decide between
   rules that the tie-breaks leave level.
-- Printing the findings, including the rule's words, its TZ string and the count of days. Tests read
-  the report back, and try every pattern as words and as a TZ string. A script plays a router for
-  every real zone, with the printed TZ string and exceptions and the system's C library.
 - That a run ends, and doesn't panic. The search and the current years are also compared with a
   slow, plain model, on real tables and on invented ones with several laws and offsets. A script
   times the whole tz database.
