@@ -40,3 +40,50 @@ Each of these follows README.md or NOTES.md, but could put a wrong clock in a ro
    the exceptions, but a build from `--tz-only` has none.
 5. **Should a `#` within a name begin a comment?** `region Site #1` is printed as `Site`, and
    `region C#` as `C`, with exit code 0. So a firmware table can have a name that nobody gave.
+
+## 2027-01-07, of commit 3b0c87d
+**No bug was found.** This second review looked where the first didn't, with the same tz database
+and, unless another is named, the same date.
+
+### What was tried
+- 6,008 tables built from a known law, with every pattern at least twice, and switches at the edges
+  of the day. Each got no exception and no tie. 5,827 had a TZ string, and both the C library and
+  Go's time package read it as that law, around each switch to 2198 and each New Year to 2055. The
+  other 181 all have a switch in the last week of December or on January 1.
+- 441 distinct real zones, in every window of 1, 2, 3, 5, 10 and 30 years that begins from 1910 to
+  2030, with and without `--current`. That's 640,000 reports, with up to 601 ties, and no panic.
+- Real zones' TZ strings against what really follows the table, to 2099, for seven ranges. Each
+  that goes wrong had a disagreement, a tie or a warning in its report, but for Gaza and Hebron,
+  whose dates first move in 2036, after a table that ends with 2030.
+- Input from a terminal, a socket, a FIFO, a slow non-blocking pipe and a file that's partly read.
+  Signals while reading and writing, and a limit on the output's size: output that was cut short
+  never came with exit code 0. The number of cores and the machine's time zone changed nothing.
+- 6,000 tables with bytes changed, added or removed, more odd options, and names with quotes,
+  backslashes, invisible characters or 20,000 letters. The 15 given cases pass.
+- Speed: seven awkward real zones from the year 1 to 9999 take under 0.1 s each. An invented summer
+  time with a third offset for Ramadan takes 3 s for 100 years, and over a minute for 400. README.md
+  warns of such tables, and no real zone was slow.
+
+### For the owner to decide
+Each of these follows README.md or NOTES.md. Worst first. The first review's five are still open.
+
+1. **Should the tie-break prefer a rule that's wrong nearly all the time?** Africa/Casablanca for
+   2000 to 2029, with `--current`, gets `<+00>0`. That's an hour off today, and for 982 of the 1,096
+   days fitted. "+01:00 all year" needs just as few exceptions, and is off for 114 days. It loses
+   because its last exception ends two days later. `--tz-only` prints `<+00>0`, and exits with 0.
+2. **Should `--current` choose a law that isn't in force yet?** Take Europe/Berlin from 2000, with
+   summer time announced to end after 2029. If the table ends with 2031, the rule is today's. If
+   the same rows are said to run to 2032 or later, it's `<+01>-1`, which is wrong for the next three
+   summers. The report shows those exceptions, but `--tz-only` gives no sign.
+3. **Should one region with no TZ string stop a build, when an equally good rule has one?** This
+   can happen with real tables. With all zones for 2000 to 2029, `--current --tz-only --today
+   2028-01-07` prints nothing, and exits with 2. Africa/Casablanca's chosen rule has a switch on or
+   after December 27, though most of its 361 equally good rules are nowhere near New Year.
+4. **Should a row be refused if its local time is in an offset that the clock has neither before
+   nor after it?** That's most likely a slip of the sign. For New York in 2027, the row
+   `2027-03-14T02:00:00+05:00 -04:00` is accepted, and gives a rule that begins summer on Saturday
+   at 16:00, ten hours early, with no exception or warning.
+5. **Should names that look the same count as a repeated region?** `region A` and the same with a
+   no-break space after it both get a report, as do `São` with a composed and a combining tilde. A
+   name that's only a no-break space is accepted too. So a firmware table can have a name that looks
+   right, but that a lookup won't find.
