@@ -584,6 +584,26 @@ test "--tz-only fits the years of --from and --to" with scenarios {
   expect_report("--tz-only --from 2023 --to 2026", input, expected, "2027-01-07")
 }
 
+test "--tz-only says on standard error when a string will next be wrong" with scenarios {
+  input = real_table("Europe/Berlin", 2016, 2027) + real_table("Africa/Cairo", 2000, 2027)
+  with_tool(() => {
+    expect run_command("--tz-only --today 2027-01-07", input: input) == CommandResult {
+      stdout: "{berlin_line}\nAfrica/Cairo\t<+02>-2\n",
+      stderr: "clockfit: Africa/Cairo: wrong in 2000, next wrong on 2027-04-29\n",
+    }
+  })
+}
+
+test "--tz-only tells of a lone region's tie" with scenarios {
+  input = real_table("America/Santiago", 2019, 2027)
+  with_tool(() => {
+    expect run_command("--current --tz-only --today 2027-01-07", input: input) == CommandResult {
+      stdout: "America/Santiago\t<-04>4<-03>,M9.1.6/24,M4.1.0/0\n",
+      stderr: "clockfit: America/Santiago: tie in 2029\n",
+    }
+  })
+}
+
 test "--tz-only prints nothing if a rule has no TZ string, and names the first" with scenarios {
   input = kolkata + summer_until_new_year("Somewhere") + summer_until_new_year("Elsewhere")
   message = "Somewhere: its rule has no TZ string"
