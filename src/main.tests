@@ -2,6 +2,7 @@
 import time
 import server/scenarios { CommandResult, run_command, start_command, write_file }
 import ./invented { Eras, region_of_eras }
+import ./reader { next_wrong_shown, reasons_shown }
 import ./samples { real_table, table_text }
 
 const japan = "region Japan\nyears 2020 2030\noffset +09:00\n"
@@ -640,7 +641,7 @@ test "the help describes --tz-only" with scenarios {
 // What --tz-only has to do, as a script would work it out from the printed reports.
 fn scraped(reports: CommandResult) -> CommandResult {
   if reports.exit_code != 0 { return reports }
-  var stdout = ""
+  var stdout = "", stderr = ""
   for text in reports.stdout.split_text("\n\n") {
     if text.starts_with("Check by hand:") { continue }
     (name, _) = text.lines()[0].cut_last(',')
@@ -651,9 +652,12 @@ fn scraped(reports: CommandResult) -> CommandResult {
     }
 
     stdout.add("{name}\t{tz}\n")
+    var concerns = reasons_shown(text)
+    if next_wrong_shown(text) is some(date) { concerns.push("next wrong on {date}") }
+    if not concerns.is_empty() { stderr.add("clockfit: {name}: {concerns.join(", ")}\n") }
   }
 
-  CommandResult { stdout }
+  CommandResult { stdout, stderr }
 }
 
 fn expect_table_matches_reports(options: Str, input: Str) {

@@ -68,3 +68,29 @@ pub fn read_rule(heading: Str, below: [Str]) -> Rule {
   expect crossing == if seasons.spans_new_year { " across New Year" } else { none }
   :seasonal(seasons)
 }
+
+// The reasons to check a region by hand, as a reader would find them in its report.
+pub fn reasons_shown(text: Str) -> List<Text> {
+  var wrong = List<Text>(), tie = List<Text>(), tz = List<Text>()
+  for line in text.lines() {
+    match line.words().list() {
+      ["First", "disagreement:", at, ..] if at != "none" =>
+        wrong.push("wrong in {at[..4].to_int() else panic("that's a year")}")
+      ["Equally", "good", "rules:", _, "and", _, _, _, _, "in", year] => tie.push("tie in {year}")
+      ["TZ", "string:", "none,", ..] => tz.push("no TZ string")
+      else => {}
+    }
+  }
+
+  wrong + tie + tz
+}
+
+// The date on which "Stays right" has the rule wrong, if there's one.
+pub fn next_wrong_shown(text: Str) -> Text? {
+  (_, some(rest)) = text.cut_text("\nStays right from ") else panic("a report has that line")
+  match rest.lines()[0].words().list() {
+    [.., "until", at] => "{at[..10]}"
+    [from, .., "already", "wrong"] => "{from[..10]}"
+    else => none
+  }
+}

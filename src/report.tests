@@ -2,7 +2,7 @@ import time
 import ./invented { Eras, region_of_eras }
 import ./model { every_pattern }
 import ./pattern { Switch }
-import ./reader { read_instant, read_offset, read_pattern, read_rule }
+import ./reader { read_instant, read_offset, read_pattern, read_rule, reasons_shown }
 import ./region { parse_regions }
 import ./rule { Offsets, Seasons }
 import ./samples { real_region }
@@ -201,22 +201,6 @@ fn warning_due(whole: Str, current: Str) -> Text? {
   start = read_instant("{first.pad_start(4, '0')}-01-01T00:00:00Z")
   if exception_ends(whole).count(end => end > start) <= exception_ends(current).size { return none }
   "Warning: another rule needs fewer exceptions from {first} on. --current finds it."
-}
-
-// The reasons to check a region by hand, as a reader would find them in its report.
-fn reasons_shown(text: Str) -> List<Text> {
-  var wrong = List<Text>(), tie = List<Text>(), tz = List<Text>()
-  for line in text.lines() {
-    match line.words().list() {
-      ["First", "disagreement:", at, ..] if at != "none" =>
-        wrong.push("wrong in {at[..4].to_int() else panic("that's a year")}")
-      ["Equally", "good", "rules:", _, "and", _, _, _, _, "in", year] => tie.push("tie in {year}")
-      ["TZ", "string:", "none,", ..] => tz.push("no TZ string")
-      else => {}
-    }
-  }
-
-  wrong + tie + tz
 }
 
 test "the report on a table with several laws reads back" (eras: Eras, years_on: u8) {

@@ -41,10 +41,16 @@ def seconds_used():
 def run(tables, *options):
     before = seconds_used()
     command = [os.environ["PROGRAM"], "--today", "2027-01-07", *options]
-    output = subprocess.check_output(command, input=tables, text=True)
+    done = subprocess.run(command, input=tables, text=True, capture_output=True, check=True)
     seconds = seconds_used() - before
     assert seconds < 1, f"{options} took {seconds:.2f} s"
-    return output.split("\n\n")
+    return done.stdout, done.stderr
+
+
+def reports_on(tables, *options):
+    stdout, stderr = run(tables, *options)
+    assert stderr == "", stderr
+    return stdout.split("\n\n")
 
 
 def reasons_in(report):
@@ -58,6 +64,18 @@ def table_from(reports):
     return "".join(f"{zone}\t{string}\n" for zone, string in zip(zones, strings, strict=True))
 
 
+def warnings_from(reports):
+    lines = ""
+    for zone, report in zip(zones, reports, strict=True):
+        dates = re.findall(r"Stays right .* until (\S+)T", report)
+        dates += re.findall(r"Stays right from (\S+): no,", report)
+        if reasons := reasons_in(report):
+            ending = "".join(f", next wrong on {date}" for date in dates)
+            lines += f"clockfit: {zone}: {reasons}{ending}\n"
+
+    return lines
+
+
 zones = sorted(zoneinfo.available_timezones())
 if not zones or not shutil.which("zdump"):
     with open(os.environ["SKIP_FILE"], "w") as reason:
@@ -69,12 +87,13 @@ with concurrent.futures.ThreadPoolExecutor(4) as pool:
 
 assert tables.count("Z ") > 10_000, "too few changes were found to trust this test"
 for options in ([], ["--to", "2027"]):
-    reports = run(tables, *options)
+    reports = reports_on(tables, *options)
     assert len(reports) == len(zones)
-    assert run(tables, "--tz-only", *options) == [table_from(reports)]
+    assert run(tables, "--tz-only", *options) == (table_from(reports), warnings_from(reports))
 
-    *reports, checklist = run(tables, "--current", *options)
-    assert run(tables, "--tz-only", "--current", *options) == [table_from(reports)]
+    *reports, checklist = reports_on(tables, "--current", *options)
+    printed = run(tables, "--tz-only", "--current", *options)
+    assert printed == (table_from(reports), warnings_from(reports))
 
     reasons = {zone: reasons_in(report) for zone, report in zip(zones, reports, strict=True)}
     listed = [f"  {zone}: {words}\n" for zone, words in reasons.items() if words]
