@@ -20,6 +20,8 @@ None. The owner has settled the earlier ones, and their answers are among the ru
     same options.
 12. With `--tz-only`, standard output has one line for every region, in input order, or is empty.
     Only a write that fails or is interrupted can leave part of it, and the exit code is then not 0.
+13. When `--tz-only` prints its table, standard error names exactly the regions that have a reason
+    to be checked by hand.
 
 ## Other rules
 - One exception is an unbroken stretch of time in which the rule is wrong and the real offset stays
@@ -54,7 +56,8 @@ None. The owner has settled the earlier ones, and their answers are among the ru
   empty, and never with `--tz-only`. It keeps the input's order, and doesn't change the exit code.
 - `--tz-only` goes by the chosen rule alone. If that has no TZ string, an equally good rule that has
   one doesn't stand in for it. `--all-ties` is accepted, and changes nothing.
-- When `--tz-only` prints its table, standard error is empty, even if a report would have a warning.
+- `--tz-only` writes its lines to standard error after the table, and not at all if the table was
+  lost. If they can't be written, the exit code is still 0.
 - There's no TZ string for a rule whose switch can cross New Year, by UTC or by local time.
 - A table is refused for a repeated region, two changes at one instant, a change outside its years,
   a fraction of a second, or a change that leaves the offset as it was.

@@ -90,8 +90,17 @@ before this.
     clockfit: Somewhere: its rule has no TZ string
 
 A build should use the output only if the exit code is 0, since a write that's cut short, as by a
-full disk, can leave part of it. The table doesn't show exceptions, ties or warnings, so a string in
-it may not be right all year. To see those, run the same command without `--tz-only`.
+full disk, can leave part of it.
+
+The table has no exceptions, so a string in it may not be right all year. When it's printed,
+standard error has one line for each region that has a reason to be checked by hand, in input order,
+and nothing else. That holds with or without `--current`, and for a lone region.
+
+    clockfit: Africa/Cairo: wrong in 2000, next wrong on 2027-04-29
+
+The reasons are those of the "Check by hand" list. "Next wrong on" gives the UTC date on which
+"Stays right" ends, or the date that it counts from if the rule is already wrong. These lines don't
+change the exit code. To see the details, run the same command without `--tz-only`.
 
 ## The input
 It reads the named file, or else standard input. That holds a table like this for each region:

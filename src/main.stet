@@ -7,7 +7,7 @@ import system
 import time
 import ./calendar { Day }
 import ./region { Region, Years, parse_regions }
-import ./report { Report, checklist, is_table_of, report, tz_table }
+import ./report { Report, are_warnings_of, checklist, is_table_of, report, tz_table, tz_warnings }
 
 // Fits a short yearly daylight saving rule to each region's clock changes.
 // It reads FILE, or else standard input, which holds one or more tables like this:
@@ -23,8 +23,8 @@ import ./report { Report, checklist, is_table_of, report, tz_table }
 // A table can't tell a new law from a one-off change in its last year, and any past one-off ends
 // the current years, which can leave more ties.
 //
-// --tz-only prints a table for a build to read, with no exceptions, ties or warnings. If any
-// region's rule has no TZ string, it prints no table, and exits with 2.
+// --tz-only prints a table for a build to read, and names the regions to check by hand on standard
+// error. If any region's rule has no TZ string, it prints no table, and exits with 2.
 data Options {
   file: cli.FileOrDash?,
   from: time.Year?,   // the first year to fit (default: the table's first)
@@ -106,6 +106,14 @@ fn run(options: Options) {
     }
   }
 
+  claim never uses Log except [Stderr.write]
+  claim before Stderr.write(_) { options.tz_only and io.with_stdout returned _ }
+  claim if succeeds and options.tz_only {
+    any reports_on(_, _, _) returned reports {
+      are_warnings_of(Stderr.write.calls.flat_map(call => call.args.bytes), reports)
+    }
+  }
+
   path = if options.file is some(file) { file.path() } else { none }
   input = io.reader_or_stdin(path).read_all() catch e {
     fail Failure { exit_code: bad_request, message: "{e}" }
@@ -117,10 +125,14 @@ fn run(options: Options) {
   }
 
   today = (options.today else time.date(Clock.now())).day_number()
-  output = output_for(reports_on(regions, options, today), options)
+  reports = reports_on(regions, options, today)
+  output = output_for(reports, options)
   io.with_stdout(print => print(output)) catch e {
     fail Failure { exit_code: lost_output, message: "the report is incomplete: {e}" }
   }
+
+  // The table is whole, so the run succeeds even if this can't be written.
+  if options.tz_only { _ = Stderr.write(tz_warnings(reports)) }
 }
 
 fn main() -> u8 {

@@ -605,6 +605,31 @@ test "--tz-only tells of a lone region's tie" with scenarios {
   })
 }
 
+test "--tz-only gives the date of \"Stays right\" before, during and after an exception"
+    with scenarios {
+  // Chile's summer of 2022 began a week late, at 04:00 UTC on September 11.
+  (today, ending) = each(
+    ("1999-01-01", ", next wrong on 2022-09-04"),
+    ("2022-09-04", ", next wrong on 2022-09-04"),
+    ("2022-09-11", ", next wrong on 2022-09-11"),
+    ("2022-09-12", ""),
+  )
+  input = real_table("America/Santiago", 2019, 2027)
+  with_tool(() => {
+    expect run_command("--tz-only --today {today}", input: input).stderr
+      == "clockfit: America/Santiago: wrong in 2022, tie in 2028{ending}\n"
+  })
+}
+
+test "--tz-only warns of a region by its whole name, however long" with scenarios {
+  name = "Cairo \"é\" \\ {"x".repeat(2000)}"
+  input = real_table("Africa/Cairo", 2000, 2027).replace("Africa/Cairo", name)
+  with_tool(() => {
+    expect run_command("--tz-only --today 2027-01-07", input: input).stderr
+      == "clockfit: {name}: wrong in 2000, next wrong on 2027-04-29\n"
+  })
+}
+
 test "--tz-only prints nothing if a rule has no TZ string, and names the first" with scenarios {
   input = kolkata + summer_until_new_year("Somewhere") + summer_until_new_year("Elsewhere")
   message = "Somewhere: its rule has no TZ string"

@@ -1,7 +1,7 @@
 // Puts what was found about a region into words.
 import ./calendar { Day, date_text, instant_text, seconds_per_day }
 import ./current { current_years }
-import ./findings { Findings, Reason, examine }
+import ./findings { Findings, Outlook, Reason, examine }
 import ./offset { offset_text }
 import ./posix { TzString }
 import ./region { Region, Years }
@@ -11,7 +11,13 @@ import ./timeline { Disagreement, Period }
 
 const usual_ties_listed = 3
 
-pub data Report { region_name: Text, text: Text, reasons: List<Reason>, tz: TzString? }
+pub data Report {
+  region_name: Text,
+  text: Text,
+  reasons: List<Reason>,
+  outlook: Outlook,
+  tz: TzString?,
+}
 
 pub fn report(
   region: Region,
@@ -25,6 +31,8 @@ pub fn report(
   claim if fitted_years(region, outer, today, is_current) returns years
       and examine(region, years, today) returns findings {
     result.tz == posix.tz_string(findings.best.rule)
+      and result.reasons == findings.reasons()
+      and result.outlook == findings.outlook
   }
 
   range = fitted_years(region, outer, today, is_current)
@@ -42,7 +50,7 @@ pub fn report(
     + (if found.is_stale { staleness_warning(range) } else { "" })
     + if found.tipped_since is some(year) { old_years_warning(year) } else { "" }
   prove appears_at(text, tz_line(tz), opening.size)
-  Report { region_name: region.name, text, reasons: found.reasons(), tz }
+  Report { region_name: region.name, text, reasons: found.reasons(), outlook: found.outlook, tz }
 }
 
 fn fitted_years(region: Region, outer: Years, today: Day, is_current: Bool) -> Years {
@@ -148,11 +156,12 @@ fn old_years_warning(first_current_year: Int) -> Text {
 pub fn checklist(reports: [Report]) -> Text {
   listed = reports.filter(one => not one.reasons.is_empty())
   var lines = "Check by hand: {listed.size} of {reports.size} regions\n"
-  for one in listed {
-    lines.add("  {one.region_name}: {one.reasons.map(reason => reason_words(reason)).join(", ")}\n")
-  }
-
+  for one in listed { lines.add("  {one.name_and_reasons()}\n") }
   lines
+}
+
+fn Report.name_and_reasons(self) -> Text {
+  "{@region_name}: {@reasons.map(reason => reason_words(reason)).join(", ")}"
 }
 
 fn reason_words(reason: Reason) -> Text {
@@ -189,4 +198,27 @@ pub fn tz_table(reports: [Report]) -> Text {
   }
 
   lines
+}
+
+// The output is just a line for each report that has a reason, in order.
+pub spec fn are_warnings_of(output: [u8], reports: [Report]) -> Bool {
+  output
+    == reports.flat_map(one => if one.reasons.is_empty() { [] } else { one.tz_warning().bytes })
+}
+
+// What standard error says beside the table, which comes without the reports.
+pub fn tz_warnings(reports: [Report]) -> Text {
+  claim are_warnings_of(result.bytes, reports)
+
+  var lines = ""
+  for one in reports {
+    if not one.reasons.is_empty() { lines.add(one.tz_warning()) }
+  }
+
+  lines
+}
+
+fn Report.tz_warning(self) -> Text {
+  :right_until(at) = @outlook else return "clockfit: {@name_and_reasons()}\n"
+  "clockfit: {@name_and_reasons()}, next wrong on {date_text(calendar.day_of(at))}\n"
 }

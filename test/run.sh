@@ -31,11 +31,17 @@ expect_text out 'Exceptions: none'
 
 expect_exit 0 "$PROGRAM" --tz-only in
 printf 'Europe/Berlin\t<+01>-1<+02>,M3.5.0,M10.5.0/3\n' | cmp - out
+expect_text err 'clockfit: Europe/Berlin: tie in '
 
 if [ -w /dev/full ]; then
-  expect_exit 3 sh -c '"$PROGRAM" --tz-only in > /dev/full'
   expect_exit 3 sh -c '"$PROGRAM" in > /dev/full'
   expect_text err 'the report is incomplete'
+
+  # Berlin has ties, but a table that was lost gets no warning, and a lost warning costs no table.
+  expect_exit 3 sh -c '"$PROGRAM" --tz-only in > /dev/full'
+  test "$(wc -l < err)" -eq 1
+  expect_exit 0 sh -c '"$PROGRAM" --tz-only in 2> /dev/full'
+  expect_text out 'Europe/Berlin'
 fi
 
 echo 'next spring' >> in
