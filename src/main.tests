@@ -326,6 +326,45 @@ test "a law that changes this year leaves out every earlier year" with scenarios
   expect_report("--current", input, expected, "2027-01-07")
 }
 
+test "a table that lacks this year's rows is listed, but an older change of law isn't"
+    with scenarios {
+  input = real_table("Europe/Berlin", 2020, 2026).replace("years 2020 2026", "years 2020 2027")
+    + real_table("America/Mexico_City", 2015, 2027)
+    + "region New Town\nyears 2027 2027\noffset +01:00\n"
+  expected = """
+    Europe/Berlin, 2027 to 2027
+    Earlier years left out: 2020 to 2026
+    Rule: +01:00 all year
+    TZ string: <+01>-1
+    Exceptions: none
+    First disagreement: none through 2027, where the table ends
+    Stays right from 2027-01-07: at least 359 days, to the end of the table
+    Equally good rules: none
+
+    America/Mexico_City, 2023 to 2027
+    Earlier years left out: 2015 to 2022
+    Rule: -06:00 all year
+    TZ string: <-06>6
+    Exceptions: none
+    First disagreement: none through 2027, where the table ends
+    Stays right from 2027-01-07: at least 359 days, to the end of the table
+    Equally good rules: none
+
+    New Town, 2027 to 2027
+    Earlier years left out: none
+    Rule: +01:00 all year
+    TZ string: <+01>-1
+    Exceptions: none
+    First disagreement: none through 2027, where the table ends
+    Stays right from 2027-01-07: at least 359 days, to the end of the table
+    Equally good rules: none
+
+    Check by hand: 1 of 3 regions
+      Europe/Berlin: changed since 2026
+    """
+  expect_report("--current", input, expected, "2027-01-07")
+}
+
 test "an announced one-off is listed, and leaves out no years" with scenarios {
   input = renamed_berlin("Delayed", 2016, 2030).replace("2028-03-26", "2028-04-02")
     + real_table("Asia/Tokyo", 2000, 2030)
