@@ -644,6 +644,17 @@ test "--tz-only tells of a lone region's tie" with scenarios {
   })
 }
 
+test "--current never passes a summer time whose rows stop in this year" with scenarios {
+  name = each("Europe/Berlin", "America/New_York", "Australia/Lord_Howe")
+  whole = real_table(name, each(2016, 2026), 2027).lines()
+  forgotten = each(1, 2)
+  input = whole[..whole.size - forgotten].join("\n").replace(" 2027\n", " {each(2027, 2031)}\n")
+  with_tool(() => {
+    outcome = run_command("--current --tz-only --today 2027-01-07", input: input)
+    expect outcome.exit_code == 0 and outcome.stderr.starts_with("clockfit: {name}: ")
+  })
+}
+
 test "--tz-only gives the date of \"Stays right\" before, during and after an exception"
     with scenarios {
   // Chile's summer of 2022 began a week late, at 04:00 UTC on September 11.

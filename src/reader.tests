@@ -82,13 +82,27 @@ pub fn reasons_shown(text: Str) -> List<Text> {
     }
   }
 
-  wrong + tie + tz
+  wrong + tie + tz + change_shown(text)
+}
+
+// Years were left out, and the range begins with today's year, or its last if that's earlier.
+fn change_shown(text: Str) -> List<Text> {
+  lines = text.lines()
+  ["Earlier", _, _, _, _, "to", left_out] = lines[1].words().list() else return []
+  [.., first, "to", last] = lines[0].words().list() else panic("that's a heading")
+  this_year = min(number(stays_right(text)[..4]), number(last))
+  if number(first) == this_year { ["changed since {left_out}"] } else { [] }
+}
+
+// The rest of that line, from its first date on.
+fn stays_right(text: Str) -> Text {
+  (_, some(rest)) = text.cut_text("\nStays right from ") else panic("a report has that line")
+  rest.lines()[0]
 }
 
 // The date on which "Stays right" has the rule wrong, if there's one.
 pub fn next_wrong_shown(text: Str) -> Text? {
-  (_, some(rest)) = text.cut_text("\nStays right from ") else panic("a report has that line")
-  match rest.lines()[0].words().list() {
+  match stays_right(text).words().list() {
     [.., "until", at] => "{at[..10]}"
     [from, .., "already", "wrong"] => "{from[..10]}"
     else => none

@@ -1,11 +1,11 @@
 // Puts what was found about a region into words.
-import ./calendar { Day, date_text, instant_text, seconds_per_day }
+import ./calendar { Day, date_text, instant_text, new_year, seconds_per_day }
 import ./current { current_years }
 import ./findings { Findings, Outlook, Reason, examine }
 import ./offset { offset_text }
 import ./posix { TzString }
 import ./region { Region, Years }
-import ./rule { Rule }
+import ./rule { Rule, is_right }
 import ./ties { Tie }
 import ./timeline { Disagreement, Period }
 
@@ -33,6 +33,16 @@ pub fn report(
     result.tz == posix.tz_string(findings.best.rule)
       and result.reasons == findings.reasons()
       and result.outlook == findings.outlook
+  }
+
+  // A rule that ships with no look at its report was right last year too, if the outer range has
+  // that year. So a year whose rows were forgotten can't pass as a new law.
+  claim if result.reasons.is_empty()
+      and fitted_years(region, outer, today, is_current) returns years
+      and examine(region, years, today) returns findings {
+    last_year = max(min(calendar.year_at(today), outer.last) - 1, outer.first)
+    table_end = new_year(region.years.last + 1)
+    is_right(findings.best.rule, region.timeline, new_year(last_year), table_end)
   }
 
   range = fitted_years(region, outer, today, is_current)

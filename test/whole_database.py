@@ -56,7 +56,9 @@ def reports_on(tables, *options):
 def reasons_in(report):
     wrong = [f"wrong in {year}" for year in re.findall(r"First disagreement: (\d+)-", report)]
     tie = [f"tie in {year}" for year in re.findall(r"first matters in (\d+)", report)]
-    return ", ".join(wrong + tie + ["no TZ string"] * ("TZ string: none" in report))
+    tz = ["no TZ string"] * ("TZ string: none" in report)
+    changed = ["changed since 2026"] * bool(re.search(r"left out: \d+ to 2026\n", report))
+    return ", ".join(wrong + tie + tz + changed)
 
 
 def table_from(reports):
