@@ -14,8 +14,9 @@ None. The owner has settled the earlier ones, and their answers are among the ru
 8. A region's current years include this year, begin as early as README.md's steps allow, and never
    need more exceptions than a fit from this year does.
 9. All that a report promises holds with `--current` too, for the range in its heading.
-10. A region is on the "Check by hand" list exactly if its report shows a first disagreement, an
-    equally good rule or no TZ string.
+10. A region has a reason to be checked by hand, and is on that list, exactly if its report shows a
+    first disagreement, an equally good rule, no TZ string, or current years that begin with this
+    year and leave earlier ones out.
 11. With `--tz-only`, each line's TZ string is exactly the one in that region's report, with the
     same options.
 12. With `--tz-only`, standard output has one line for every region, in input order, or is empty.

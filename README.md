@@ -65,13 +65,19 @@ are several regions, a list of those that need a look follows the last report:
       America/Santiago: tie in 2029
       Somewhere: wrong in 2027, tie in 2028, no TZ string
 
-"Wrong in" gives the UTC year of the first disagreement, even one after `--to`, and "tie in" the
-year in which the choice among equally good rules first matters. The list doesn't change the exit
-code.
+The list doesn't change the exit code. A region's reasons come in this order:
+
+| Reason | Meaning |
+|-|-|
+| `wrong in 2027` | The UTC year of the first disagreement, even one after `--to`. |
+| `tie in 2028` | The year in which the choice among equally good rules first matters. |
+| `no TZ string` | The chosen rule has none. |
+| `changed since 2026` | The current years begin with "this year", and this is the last year left out. The law may be new, or this year's rows may have been forgotten. |
 
 **Its limit:** a table can't tell a new law from a one-off change in its last year. And any past
 one-off ends the current years, which can leave more ties. Chile's late summer of 2022 leaves
-Santiago only the years from 2023, though its law dates from 2019.
+Santiago only the years from 2023, though its law dates from 2019. Rows that stop before last
+year can't be told from an abolished summer time, so they may give no reason to check the region.
 
 ## A table for a firmware build
 With `--tz-only`, each region gets one line, in input order: its name, one tab and its TZ string.

@@ -52,7 +52,7 @@ pub fn current_years(actual: Timeline, outer: Years, today: Day) -> Years {
     current.exceptions.size <= best.exceptions.size
   }
 
-  this_year = calendar.date_of(today).year.clamp(outer.first, outer.last)
+  this_year = year_within(outer, today)
   proof is_kept_for_no_years(actual, this_year)
   if this_year == outer.first { return outer }
 
@@ -72,6 +72,25 @@ pub fn current_years(actual: Timeline, outer: Years, today: Day) -> Years {
   years = Years { first, last: outer.last }
   proof need_no_more(laws, best, actual, first, this_year, span, years.span())
   years
+}
+
+// "This year" is today's, moved to the nearer end of the outer range if it's outside.
+fn year_within(outer: Years, today: Day) -> time.Year {
+  calendar.date_of(today).year.clamp(outer.first, outer.last)
+}
+
+// Returns the last year of `outer` that `range` leaves out, if `range` begins with this year. No
+// past year then bears out the law, which may only be rows that were forgotten.
+pub fn changed_since(outer: Years, range: Years, today: Day) -> time.Year? {
+  spec now = min(max(calendar.year_at(today), outer.first), outer.last)
+  claim (result is not none) == (outer.first < range.first and range.first == now)
+  claim if result is some(year) { year == now - 1 }
+
+  if outer.first < range.first and range.first == year_within(outer, today) {
+    range.first - 1
+  } else {
+    none
+  }
 }
 
 // The best rule, and each rival that these years can't tell from it. A rival with other exceptions

@@ -1,7 +1,7 @@
 // Works out all that a region's report says, so that claims can cover it.
 import time
 import ./calendar { Day, Instant, new_year, seconds_per_day }
-import ./current { tipped_since }
+import ./current { changed_since, tipped_since }
 import ./posix
 import ./region { Region, Years }
 import ./rule { Rule, is_right }
@@ -17,6 +17,7 @@ pub data Findings {
   tied: List<Tie>,
   is_stale: Bool,
   tipped_since: time.Year?,
+  changed_since: time.Year?,
 }
 
 // How long the rule stays right without its exceptions.
@@ -26,8 +27,9 @@ spec fn first_errs_at(rule: Rule, table: Timeline, from: Int, at: Int, until: In
   from <= at < until and is_right(rule, table, from, at) and rule.shows(at) != table.shows(at)
 }
 
-// The rule is fitted to `range`, and then also tried on any later years that the table has.
-pub fn examine(region: Region, range: Years, today: Day) -> Findings {
+// The rule is fitted to `range`, and then also tried on any later years that the table has. `range`
+// is `outer`, less any years that --current left out.
+pub fn examine(region: Region, outer: Years, range: Years, today: Day) -> Findings {
   spec table = region.timeline
   spec rule = result.best.rule
   spec start = new_year(range.first)
@@ -68,6 +70,7 @@ pub fn examine(region: Region, range: Years, today: Day) -> Findings {
 
   claim result.is_stale == not is_right(rule, table, new_year(range.last), end)
   claim result.tipped_since == tipped_since(result.best, table, range, today)
+  claim result.changed_since == changed_since(outer, range, today)
 
   // A rule with no reason to be checked by hand is safe to ship by itself.
   claim if result.reasons().is_empty() {
@@ -86,6 +89,7 @@ pub fn examine(region: Region, range: Years, today: Day) -> Findings {
     tied: ties(best.rule, best.rivals, max(now, span.until)),
     is_stale: errs_in_last_year(best, range),
     tipped_since: tipped_since(best, region.timeline, range, today),
+    changed_since: changed_since(outer, range, today),
     best,
   }
 }
@@ -114,7 +118,7 @@ fn errs_in_last_year(best: Fit, range: Years) -> Bool {
 }
 
 // Why a region's rule shouldn't be shipped without a look at its report.
-pub type Reason = wrong_in(Int) | tie_in(Int) | no_tz_string
+pub type Reason = wrong_in(Int) | tie_in(Int) | no_tz_string | changed_since(Int)
 
 spec fn is_in_year(instant: Int, year: Int) -> Bool {
   new_year(year) <= instant < new_year(year + 1)
@@ -126,15 +130,20 @@ pub fn Findings.reasons(self) -> List<Reason> {
       :wrong_in(year) => @first is some(first) and is_in_year(first.at, year)
       :tie_in(year) => @tied.size > 0 and is_in_year(@tied[0].differs_at, year)
       :no_tz_string => posix.tz_string(@best.rule) is none
+      :changed_since(year) => @changed_since == year
     }
   }
 
   claim result.is_empty()
-    == (@first is none and @tied.is_empty() and posix.tz_string(@best.rule) is not none)
+    == (@first is none
+      and @tied.is_empty()
+      and posix.tz_string(@best.rule) is not none
+      and @changed_since is none)
 
   var reasons = List<Reason>()
   if @first is some(first) { reasons.push(:wrong_in(calendar.year_of(first.at))) }
   if @tied.first() is some(soonest) { reasons.push(:tie_in(calendar.year_of(soonest.differs_at))) }
   if posix.tz_string(@best.rule) is none { reasons.push(:no_tz_string) }
+  if @changed_since is some(year) { reasons.push(:changed_since(year)) }
   reasons
 }

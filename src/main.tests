@@ -320,8 +320,8 @@ test "a law that changes this year leaves out every earlier year" with scenarios
       If the law has changed, use --from to leave out the years before that.
 
     Check by hand: 2 of 2 regions
-      Abolished: wrong in 2027, tie in 2028
-      Moved: wrong in 2027, tie in 2028
+      Abolished: wrong in 2027, tie in 2028, changed since 2026
+      Moved: wrong in 2027, tie in 2028, changed since 2026
     """
   expect_report("--current", input, expected, "2027-01-07")
 }
@@ -363,6 +363,20 @@ test "a table that lacks this year's rows is listed, but an older change of law 
       Europe/Berlin: changed since 2026
     """
   expect_report("--current", input, expected, "2027-01-07")
+}
+
+test "only --current's own leaving out of years is a reason" with scenarios {
+  (options, stderr) = each(
+    ("--current", "clockfit: Moved: changed since 2026\n"),
+    ("--current --from 2026", "clockfit: Moved: changed since 2026\n"),
+    ("--current --from 2027", ""),
+    ("--from 2027", ""),
+  )
+  input = "region Moved\nyears 2020 2030\noffset +05:00\n2026-06-01T00:00:00Z +06:00\n"
+  with_tool(() => {
+    expect run_command("--tz-only --today 2027-01-07 {options}", input: input)
+      == CommandResult { stdout: "Moved\t<+06>-6\n", stderr }
+  })
 }
 
 test "an announced one-off is listed, and leaves out no years" with scenarios {
@@ -432,7 +446,7 @@ test "a disagreement after --to is listed" with scenarios {
     Equally good rules: none
 
     Check by hand: 2 of 2 regions
-      Asia/Tehran: wrong in 2022, tie in 2028
+      Asia/Tehran: wrong in 2022, tie in 2028, changed since 2020
       America/Mexico_City: wrong in 2023
     """
   expect_report("--current --to 2021", input, expected, "2027-01-07")

@@ -26,10 +26,12 @@ pub fn report(
   lists_all_ties: Bool = false,
   is_current: Bool = false,
 ) -> Report {
+  spec last_year = max(min(calendar.year_at(today), outer.last) - 1, outer.first)
+
   claim result.region_name == region.name
   claim result.text.contains(tz_line(result.tz))
   claim if fitted_years(region, outer, today, is_current) returns years
-      and examine(region, years, today) returns findings {
+      and examine(region, outer, years, today) returns findings {
     result.tz == posix.tz_string(findings.best.rule)
       and result.reasons == findings.reasons()
       and result.outlook == findings.outlook
@@ -39,14 +41,14 @@ pub fn report(
   // that year. So a year whose rows were forgotten can't pass as a new law.
   claim if result.reasons.is_empty()
       and fitted_years(region, outer, today, is_current) returns years
-      and examine(region, years, today) returns findings {
-    last_year = max(min(calendar.year_at(today), outer.last) - 1, outer.first)
+      and examine(region, outer, years, today) returns findings {
     table_end = new_year(region.years.last + 1)
     is_right(findings.best.rule, region.timeline, new_year(last_year), table_end)
   }
 
   range = fitted_years(region, outer, today, is_current)
-  found = examine(region, range, today)
+  found = examine(region, outer, range, today)
+  proof calendar.years_apart(range.first, last_year)
   tz = posix.tz_string(found.best.rule)
   opening = "{region.name}, {range.first} to {range.last}\n"
     + (if is_current { left_out_line(outer, range) } else { "" })
@@ -179,6 +181,7 @@ fn reason_words(reason: Reason) -> Text {
     :wrong_in(year) => "wrong in {year}"
     :tie_in(year) => "tie in {year}"
     :no_tz_string => "no TZ string"
+    :changed_since(year) => "changed since {year}"
   }
 }
 

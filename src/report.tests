@@ -137,7 +137,7 @@ test "a rule's words read back" (offsets: Offsets, begins: Switch, ends: Switch)
 
 // What's found is proved, so this covers the rest: that the report says it.
 fn expect_findings_read_back(region: Region, today: Day) {
-  found = examine(region, region.years, today)
+  found = examine(region, region.years, region.years, today)
   text = report(region, region.years, today, lists_all_ties: true).text
   lines = text.lines()
   expect read_rule(lines[1].trim_prefix("Rule: "), lines[2..]) == found.best.rule
