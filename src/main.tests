@@ -379,6 +379,47 @@ test "only --current's own leaving out of years is a reason" with scenarios {
   })
 }
 
+test "a table that has ended is listed" with scenarios {
+  input = real_table("America/Mexico_City", 2000, 2021)
+    + real_table("Asia/Tokyo", 2000, 2027)
+    + real_table("Asia/Amman", 2016, 2023)
+  expected = """
+    America/Mexico_City, 2002 to 2021
+    Earlier years left out: 2000 to 2001
+    Rule: -06:00, with summer time at -05:00
+      from the first Sunday of April at 02:00
+      until the last Sunday of October at 02:00
+    TZ string: <-06>6<-05>,M4.1.0,M10.5.0
+    Exceptions: none
+    First disagreement: none through 2021, where the table ends
+    Stays right from 2027-01-07: unknown, since the table ends with 2021
+    Equally good rules: none
+
+    Asia/Tokyo, 2000 to 2027
+    Earlier years left out: none
+    Rule: +09:00 all year
+    TZ string: <+09>-9
+    Exceptions: none
+    First disagreement: none through 2027, where the table ends
+    Stays right from 2027-01-07: at least 359 days, to the end of the table
+    Equally good rules: none
+
+    Asia/Amman, 2023 to 2023
+    Earlier years left out: 2016 to 2022
+    Rule: +03:00 all year
+    TZ string: <+03>-3
+    Exceptions: none
+    First disagreement: none through 2023, where the table ends
+    Stays right from 2027-01-07: unknown, since the table ends with 2023
+    Equally good rules: none
+
+    Check by hand: 2 of 3 regions
+      America/Mexico_City: table ends with 2021
+      Asia/Amman: changed since 2022, table ends with 2023
+    """
+  expect_report("--current", input, expected, "2027-01-07")
+}
+
 test "an announced one-off is listed, and leaves out no years" with scenarios {
   input = renamed_berlin("Delayed", 2016, 2030).replace("2028-03-26", "2028-04-02")
     + real_table("Asia/Tokyo", 2000, 2030)
