@@ -72,9 +72,12 @@ pub fn examine(region: Region, outer: Years, range: Years, today: Day) -> Findin
   claim result.tipped_since == tipped_since(result.best, table, range, today)
   claim result.changed_since == changed_since(outer, range, today)
 
-  // A rule with no reason to be checked by hand is safe to ship by itself.
+  // A rule with no reason to be checked by hand is safe to ship by itself, and its table hasn't
+  // ended.
   claim if result.reasons().is_empty() {
-    is_right(rule, table, start, table_end) and result.best.rivals.is_empty()
+    midnight < table_end
+      and is_right(rule, table, start, table_end)
+      and result.best.rivals.is_empty()
   }
 
   span = range.span()

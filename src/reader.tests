@@ -71,18 +71,19 @@ pub fn read_rule(heading: Str, below: [Str]) -> Rule {
 
 // The reasons to check a region by hand, as a reader would find them in its report.
 pub fn reasons_shown(text: Str) -> List<Text> {
-  var wrong = List<Text>(), tie = List<Text>(), tz = List<Text>()
+  var wrong = List<Text>(), tie = List<Text>(), tz = List<Text>(), ended = List<Text>()
   for line in text.lines() {
     match line.words().list() {
       ["First", "disagreement:", at, ..] if at != "none" =>
         wrong.push("wrong in {at[..4].to_int() else panic("that's a year")}")
       ["Equally", "good", "rules:", _, "and", _, _, _, _, "in", year] => tie.push("tie in {year}")
       ["TZ", "string:", "none,", ..] => tz.push("no TZ string")
+      ["Stays", "right", "from", _, "unknown,", .., year] => ended.push("table ends with {year}")
       else => {}
     }
   }
 
-  wrong + tie + tz + change_shown(text)
+  wrong + tie + tz + change_shown(text) + ended
 }
 
 // Years were left out, and the range begins with today's year, or its last if that's earlier.
