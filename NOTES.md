@@ -15,14 +15,16 @@ None. The owner has settled the earlier ones, and their answers are among the ru
    need more exceptions than a fit from this year does.
 9. All that a report promises holds with `--current` too, for the range in its heading.
 10. A region has a reason to be checked by hand, and is on that list, exactly if its report shows a
-    first disagreement, an equally good rule, no TZ string, or current years that begin with this
-    year and leave earlier ones out.
+    first disagreement, an equally good rule, no TZ string, current years that begin with this year
+    and leave earlier ones out, or a table that has ended.
 11. With `--tz-only`, each line's TZ string is exactly the one in that region's report, with the
     same options.
 12. With `--tz-only`, standard output has one line for every region, in input order, or is empty.
     Only a write that fails or is interrupted can leave part of it, and the exit code is then not 0.
 13. When `--tz-only` prints its table, standard error names exactly the regions that have a reason
     to be checked by hand.
+14. A region with no such reason has a table that hasn't ended, and a rule that alone is right from
+    the range's start to that table's end.
 
 ## Other rules
 - One exception is an unbroken stretch of time in which the rule is wrong and the real offset stays

@@ -73,6 +73,7 @@ The list doesn't change the exit code. A region's reasons come in this order:
 | `tie in 2028` | The year in which the choice among equally good rules first matters. |
 | `no TZ string` | The chosen rule has none. |
 | `changed since 2026` | The current years begin with "this year", and this is the last year left out. The law may be new, or this year's rows may have been forgotten. |
+| `table ends with 2021` | The table's last year is over, so "Stays right" is unknown. |
 
 **Its limit:** a table can't tell a new law from a one-off change in its last year. And any past
 one-off ends the current years, which can leave more ties. Chile's late summer of 2022 leaves

@@ -21,7 +21,7 @@ pub data Findings {
 }
 
 // How long the rule stays right without its exceptions.
-pub type Outlook = past_the_table | right_until(Instant) | right_to_the_end
+pub type Outlook = past_the_table(last_year: Int) | right_until(Instant) | right_to_the_end
 
 spec fn first_errs_at(rule: Rule, table: Timeline, from: Int, at: Int, until: Int) -> Bool {
   from <= at < until and is_right(rule, table, from, at) and rule.shows(at) != table.shows(at)
@@ -47,9 +47,9 @@ pub fn examine(region: Region, outer: Years, range: Years, today: Day) -> Findin
   }
 
   claim result.outlook_from == max(midnight, start)
-  claim (result.outlook is :past_the_table) == (result.outlook_from >= table_end)
+  claim (result.outlook is :past_the_table(_)) == (result.outlook_from >= table_end)
   claim match result.outlook {
-    :past_the_table => true
+    :past_the_table(last_year) => last_year == region.years.last
     :right_until(at) => first_errs_at(rule, table, result.outlook_from, at, table_end)
     :right_to_the_end => is_right(rule, table, result.outlook_from, table_end)
   }
@@ -103,7 +103,7 @@ fn first_disagreement_since(from: Instant, rule: Rule, region: Region) -> Disagr
 }
 
 fn outlook_since(from: Instant, rule: Rule, region: Region) -> Outlook {
-  if from >= region.years.span().until { return :past_the_table }
+  if from >= region.years.span().until { return :past_the_table(region.years.last) }
   next = first_disagreement_since(from, rule, region) else return :right_to_the_end
   :right_until(next.at)
 }
@@ -121,7 +121,12 @@ fn errs_in_last_year(best: Fit, range: Years) -> Bool {
 }
 
 // Why a region's rule shouldn't be shipped without a look at its report.
-pub type Reason = wrong_in(Int) | tie_in(Int) | no_tz_string | changed_since(Int)
+pub type Reason =
+  | wrong_in(Int)
+  | tie_in(Int)
+  | no_tz_string
+  | changed_since(Int)
+  | table_ends_with(Int)
 
 spec fn is_in_year(instant: Int, year: Int) -> Bool {
   new_year(year) <= instant < new_year(year + 1)
@@ -134,6 +139,7 @@ pub fn Findings.reasons(self) -> List<Reason> {
       :tie_in(year) => @tied.size > 0 and is_in_year(@tied[0].differs_at, year)
       :no_tz_string => posix.tz_string(@best.rule) is none
       :changed_since(year) => @changed_since == year
+      :table_ends_with(year) => @outlook == :past_the_table(year)
     }
   }
 
@@ -141,12 +147,14 @@ pub fn Findings.reasons(self) -> List<Reason> {
     == (@first is none
       and @tied.is_empty()
       and posix.tz_string(@best.rule) is not none
-      and @changed_since is none)
+      and @changed_since is none
+      and @outlook is not :past_the_table(_))
 
   var reasons = List<Reason>()
   if @first is some(first) { reasons.push(:wrong_in(calendar.year_of(first.at))) }
   if @tied.first() is some(soonest) { reasons.push(:tie_in(calendar.year_of(soonest.differs_at))) }
   if posix.tz_string(@best.rule) is none { reasons.push(:no_tz_string) }
   if @changed_since is some(year) { reasons.push(:changed_since(year)) }
+  if @outlook is :past_the_table(year) { reasons.push(:table_ends_with(year)) }
   reasons
 }

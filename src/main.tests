@@ -529,7 +529,7 @@ test "the list is only its first line if no region has a reason" with scenarios 
   })
 }
 
-test "the list gives all three reasons in order" with scenarios {
+test "the list gives a disagreement, a tie and no TZ string in order" with scenarios {
   // The table goes on for a year with no changes.
   island = new_year_island(2027, 2027).replace("years 2027 2027", "years 2027 2028")
   with_tool(() => {
@@ -538,6 +538,27 @@ test "the list gives all three reasons in order" with scenarios {
     expect outcome.stdout.ends_with(
       "Check by hand: 1 of 2 regions\n  New Year Island: wrong in 2028, tie in 2028, no TZ string\n"
     )
+  })
+}
+
+test "the list gives all five reasons in order" with scenarios {
+  island = new_year_island(2027, 2027).replace("years 2027 2027", "years 2020 2028")
+  with_tool(() => {
+    expect run_command("--current --today 2029-01-01 --to 2027", input: island + japan).stdout
+      .ends_with(
+        "Check by hand: 1 of 2 regions\n  New Year Island: wrong in 2028, tie in 2029, "
+          + "no TZ string, changed since 2026, table ends with 2028\n"
+      )
+  })
+}
+
+test "a table ends with the last day of its last year, whatever years are fitted" with scenarios {
+  options = each("", " --current", " --to 2025")
+  (today, stderr) =
+    each(("2030-12-31", ""), ("2031-01-01", "clockfit: Japan: table ends with 2030\n"))
+  with_tool(() => {
+    expect run_command("--tz-only --today {today}{options} japan")
+      == CommandResult { stdout: "Japan\t<+09>-9\n", stderr }
   })
 }
 

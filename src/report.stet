@@ -123,7 +123,7 @@ fn disagreement_line(disagreement: Disagreement?, region: Region) -> Text {
 fn outlook_line(found: Findings, region: Region) -> Text {
   from = found.outlook_from
   answer = match found.outlook {
-    :past_the_table => "unknown, since the table ends with {region.years.last}"
+    :past_the_table(last_year) => "unknown, since the table ends with {last_year}"
     :right_until(at) if at == from => "no, the rule alone is already wrong"
     :right_until(at) => "{duration_words(at - from)}, until {instant_text(at)}"
     :right_to_the_end =>
@@ -182,6 +182,7 @@ fn reason_words(reason: Reason) -> Text {
     :tie_in(year) => "tie in {year}"
     :no_tz_string => "no TZ string"
     :changed_since(year) => "changed since {year}"
+    :table_ends_with(year) => "table ends with {year}"
   }
 }
 
