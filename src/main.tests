@@ -150,6 +150,13 @@ test "rows that end with a lone CR don't vanish into the comment above them" wit
   expect_refusal("", japan + rows, 1, message)
 }
 
+test "a row's time with a slipped sign is refused" with scenarios {
+  input = "region America/New_York\nyears 2027 2027\noffset -05:00\n"
+    + "2027-03-14T02:00:00+05:00 -04:00\n2027-11-07T02:00:00-04:00 -05:00\n"
+  message = "line 4: the time has to be in UTC, or in the offset just before or after this change"
+  expect_refusal("--today 2027-01-07", input, 1, message)
+}
+
 test "a missing file is refused" with scenarios {
   expect_refusal("x", "", 2, "\"x\": no such file or folder")
 }
