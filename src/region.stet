@@ -82,7 +82,18 @@ spec fn Line.states(self, change: Change) -> Bool {
     and offset.parsed_offset(words[1]) == change.offset
 }
 
-// Each row is one of the timeline's changes, and each of those is a row that changes the offset.
+// The row's time is in UTC, or in one of these two offsets.
+spec fn Line.is_written_in(self, before: Int, after: Int) -> Bool {
+  opaque
+
+  words = @text.word_list()
+  words.size > 0
+    and time.parsed_timestamp(words[0]) is some((_, _, minutes))
+    and (minutes == 0 or minutes * 60 == before or minutes * 60 == after)
+}
+
+// Each row is one of the timeline's changes, and each of those is a row that changes the offset,
+// and whose time is by UTC or by the region's own clock.
 spec fn are_its_rows(timeline: Timeline, rows: [Line], span: Span) -> Bool {
   changes = timeline.changes
   changes.size == rows.size
@@ -90,9 +101,12 @@ spec fn are_its_rows(timeline: Timeline, rows: [Line], span: Span) -> Bool {
       any change in changes { row.states(change) }
     })
     and every i, change in changes {
-      (any row in rows { row.states(change) })
+      before = if i == 0 { timeline.initial } else { changes[i - 1].offset }
+      (any row in rows {
+        row.states(change) and row.is_written_in(before, change.offset)
+      })
         and span.from <= change.at < span.until
-        and change.offset != if i == 0 { timeline.initial } else { changes[i - 1].offset }
+        and change.offset != before
     }
 }
 

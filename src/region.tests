@@ -124,6 +124,25 @@ test "a comment may begin inside a region's name" {
   expect parse_regions(heading.replace("Test", "Site#1"))[0].name == "Site"
 }
 
+test "a row's time is read in UTC or in its own change's offsets, and in no other" {
+  offsets = ["-05:00", "+05:30", "-00:44:30", "+01:00"]
+  varied = each(0..3)
+  zone = each("Z", "+00:00", "-00:00", "-05:00", "+05:00", "+05:30", "-05:30", "-00:44", "+01:00")
+  var input = "region A\nyears 2024 2024\noffset {offsets[0]}\n"
+  order = each([0, 1, 2], [2, 1, 0], [1, 2, 0])
+  for i in order {
+    input.add("2024-0{i + 1}-15T12:00:00{if i == varied { zone } else { "Z" }} {offsets[i + 1]}\n")
+  }
+
+  is_allowed = ["Z", "+00:00", "-00:00", offsets[varied], offsets[varied + 1]].has(zone)
+  _ = parse_regions(input) catch mistake {
+    expect not is_allowed and order[mistake.line_number - 4] == varied
+    return
+  }
+
+  expect is_allowed
+}
+
 type Wait = Int where 1 <= it <= 100_000_000
 
 test "a table reads back to the second" (first: time.Year, steps: List<(Wait, Offset)>) {
