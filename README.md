@@ -120,8 +120,12 @@ offset +01:00                     # The offset as the first year begins.
 2024-10-27T03:00:00+02:00 +01:00  # A time may be local, and rows may be in any order.
 ```
 
-A time is written as in RFC 3339, with a `T` and not a space after the date. An offset may have
-seconds, as in `-00:44:30`. A `#` begins a comment anywhere, even in a region's name.
+A time is written as in RFC 3339, with a `T` and not a space after the date. It has to be in UTC
+(`Z` or a zero offset), or in the offset that the clock has just before or just after that change.
+Any other is refused as a mistake. An offset may have seconds, as in `-00:44:30`, but not within a
+time.
+
+A `#` begins a comment anywhere, even in a region's name.
 
 All of the tz database from 1800 to 2100 takes about 0.2 s, with or without `--current`. Tables
 unlike any real one can take far longer: one fit of 400 random changes among three offsets takes

@@ -40,6 +40,7 @@ pub table Problem    | message: Str {
   outside_years      | "this change is outside the table's years, which are in UTC"
   repeated_instant   | "another change is at the same instant"
   same_offset        | "the clock already has this offset, so a change may be missing"
+  foreign_offset     | "the time has to be in UTC, or in the offset just before or after this change"
 }
 
 pub data Mistake { line_number: Int, problem: Problem }
@@ -82,14 +83,17 @@ spec fn Line.states(self, change: Change) -> Bool {
     and offset.parsed_offset(words[1]) == change.offset
 }
 
-// The row's time is in UTC, or in one of these two offsets.
-spec fn Line.is_written_in(self, before: Int, after: Int) -> Bool {
+// The offset at the end of the row's time, in seconds.
+spec fn Line.time_offset(self) -> Int? {
   opaque
 
-  words = @text.word_list()
-  words.size > 0
-    and time.parsed_timestamp(words[0]) is some((_, _, minutes))
-    and (minutes == 0 or minutes * 60 == before or minutes * 60 == after)
+  (_, _, minutes) = try time.parsed_timestamp(try @text.word_list().first())
+  minutes * 60
+}
+
+// The row's time is in UTC, or in one of these two offsets.
+spec fn Line.is_written_in(self, before: Int, after: Int) -> Bool {
+  @time_offset() is some(offset) and (offset == 0 or offset == before or offset == after)
 }
 
 // Each row is one of the timeline's changes, and each of those is a row that changes the offset,
@@ -202,31 +206,46 @@ fn parse_changes(rows: [Line], initial: Offset, span: Span) -> Timeline {
     result.initial == initial and are_its_rows(result, rows, span)
   }
 
-  var changes = rows.map(row => (row, parse_change(row)))
-  changes.sort_by(((_, change)) => change.at)
+  var parsed = rows.map(row => (row, parse_change(row)))
+  parsed.sort_by(((_, stated)) => stated.change.at)
 
   var timeline = Timeline(initial)
-  for i, (row, change) in changes {
-    invariant timeline.initial == initial and timeline.changes == changes[..i].map(pair => pair.1)
+  for i, (row, Stated { change, written_in }) in parsed {
+    invariant timeline.initial == initial
+      and timeline.changes == parsed[..i].map(pair => pair.1.change)
 
     previous = timeline.changes.last()
+    before = previous?.offset else initial
     if not span.has(change.at) { fail row.mistake(:outside_years) }
     if previous?.at == change.at { fail row.mistake(:repeated_instant) }
-    if (previous?.offset else initial) == change.offset { fail row.mistake(:same_offset) }
+    if before == change.offset { fail row.mistake(:same_offset) }
+    if written_in != 0 and written_in != before and written_in != change.offset {
+      fail row.mistake(:foreign_offset)
+    }
+
     timeline.push(change)
   }
 
   timeline
 }
 
-fn parse_change(row: Line) -> Change {
-  claim if succeeds { row.states(result) }
+// A change, and the offset in which its time was written.
+data Stated { change: Change, written_in: Offset }
+
+fn parse_change(row: Line) -> Stated {
+  claim if succeeds {
+    row.states(result.change) and row.time_offset() == result.written_in
+  }
 
   [time_text, offset_text] = row.text.words().list() else fail row.mistake(:expected_change)
-  timestamp = time.Timestamp.parse(time_text) catch _ { fail row.mistake(:expected_change) }
+  (timestamp, minutes) = time.Timestamp.parse_zoned(time_text) catch _ {
+    fail row.mistake(:expected_change)
+  }
+
   if has_fraction(time_text) { fail row.mistake(:fraction_of_second) }
   (at, _) = timestamp.to_parts()
-  Change { at, offset: parse_offset(offset_text) else fail row.mistake(:expected_change) }
+  offset = parse_offset(offset_text) else fail row.mistake(:expected_change)
+  Stated { change: Change { at, offset }, written_in: minutes * 60 }
 }
 
 // This looks at the text, since a Timestamp drops any digits after the ninth.
