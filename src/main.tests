@@ -157,6 +157,46 @@ test "a row's time with a slipped sign is refused" with scenarios {
   expect_refusal("--today 2027-01-07", input, 1, message)
 }
 
+test "a name with a # in it is refused, and not cut short" with scenarios {
+  name = each("Site #1", "C#", "C# # A comment.")
+  input = "{japan}\nregion {name}\nyears 2027 2027\noffset +01:00\n"
+  message = "line 5: a region's name can't hold a #, and a comment's # needs a space on each side"
+  expect_refusal(each("--today 2027-01-07", "--tz-only --today 2027-01-07"), input, 1, message)
+}
+
+test "comments, and times in each offset that's allowed, are read in any order" with scenarios {
+  input = """
+    region America/New_York\t#\tNewest first, as in list #2.
+    years 2016 2027#whole years
+    offset -05:00 #winter
+    2027-11-07T06:00:00+00:00 -05:00
+    2027-03-14T03:00:00-04:00 -04:00
+    2026-11-01T02:00:00-04:00 -05:00
+    2026-03-08T07:00:00+00:00 -04:00
+    2025-11-02T01:00:00-05:00 -05:00
+    2025-03-09T02:00:00-05:00 -04:00
+    2024-11-03T06:00:00+00:00 -05:00
+    2024-03-10T03:00:00-04:00 -04:00
+    2023-11-05T02:00:00-04:00 -05:00
+    2023-03-12T07:00:00+00:00 -04:00
+    2022-11-06T01:00:00-05:00 -05:00
+    2022-03-13T02:00:00-05:00 -04:00
+    2021-11-07T06:00:00+00:00 -05:00
+    2021-03-14T03:00:00-04:00 -04:00
+    2020-11-01T02:00:00-04:00 -05:00
+    2020-03-08T07:00:00+00:00 -04:00
+    2019-11-03T01:00:00-05:00 -05:00
+    2019-03-10T02:00:00-05:00 -04:00
+    2018-11-04T06:00:00+00:00 -05:00
+    2018-03-11T03:00:00-04:00 -04:00
+    2017-11-05T02:00:00-04:00 -05:00
+    2017-03-12T07:00:00+00:00 -04:00
+    2016-11-06T01:00:00-05:00 -05:00
+    2016-03-13T02:00:00-05:00 -04:00
+    """
+  expect_report("--tz-only", input, "America/New_York\t<-05>5<-04>,M3.2.0,M11.1.0", "2027-01-07")
+}
+
 test "a missing file is refused" with scenarios {
   expect_refusal("x", "", 2, "\"x\": no such file or folder")
 }
