@@ -120,8 +120,30 @@ test "a change at a leap second is at the next midnight" {
     == parse_regions(heading + "2024-07-01T00:00:00Z +02:00")
 }
 
-test "a comment may begin inside a region's name" {
-  expect parse_regions(heading.replace("Test", "Site#1"))[0].name == "Site"
+// What follows "region" without its comment, or none if its first # can't begin one.
+fn uncommented(text: Str) -> Str? {
+  (before, some(after)) = text.cut('#') else return text
+  is_set_off = before.bytes.last() is some(' ' | '\t') and after.get(0) is none | some(' ' | '\t')
+  if is_set_off { before } else { none }
+}
+
+test "a name is read whole or refused, wherever a # falls on its line" {
+  var rest = each(" ", " A")
+  for _ in 0..4 { rest.add(each("", "1", "#", " ", "\t", "\u{a0}")) }
+  name = (uncommented(rest) else "").words().list().join(" ")
+  input = heading.replace(" Test", rest).replace("\n", each("\n", "\r\n"))
+  regions = parse_regions(input) catch mistake {
+    expect name.is_empty() and mistake.line_number == 1
+    return
+  }
+
+  expect not name.is_empty() and regions[0].name == name
+}
+
+test "on any other line, every # begins a comment" {
+  input = "#region C#\nregion Test\nyears 2024 2024#1\noffset +01:00 #2\n"
+    + "2024-03-31T01:00:00Z +02:00#region\n  #3"
+  expect parse_regions(input) == parse_regions(heading + "2024-03-31T01:00:00Z +02:00")
 }
 
 test "a row's time is read in UTC or in its own change's offsets, and in no other" {
