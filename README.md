@@ -125,7 +125,9 @@ A time is written as in RFC 3339, with a `T` and not a space after the date. It 
 Any other is refused as a mistake. An offset may have seconds, as in `-00:44:30`, but not within a
 time.
 
-A `#` begins a comment anywhere, even in a region's name.
+A `#` begins a comment, so a name can't hold a `#`. On a region line, the first `#` needs a space or
+a tab before it, and a space, a tab or the line's end after it. So `region Site #1` and `region C#`
+are refused as mistakes.
 
 All of the tz database from 1800 to 2100 takes about 0.2 s, with or without `--current`. Tables
 unlike any real one can take far longer: one fit of 400 random changes among three offsets takes

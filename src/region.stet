@@ -35,6 +35,7 @@ pub table Problem    | message: Str {
   expected_offset    | "expected the offset as the first year begins, such as \"offset +01:00\""
   expected_change    | "expected a time and the new offset, such as \"2024-03-31T01:00:00Z +02:00\""
   unprintable_name   | "the region's name has a control character"
+  hash_in_name       | "a region's name can't hold a #, and a comment's # needs a space on each side"
   repeated_region    | "this region already has a table"
   fraction_of_second | "a change has to be on a whole second"
   outside_years      | "this change is outside the table's years, which are in UTC"
@@ -45,7 +46,7 @@ pub table Problem    | message: Str {
 
 pub data Mistake { line_number: Int, problem: Problem }
 
-data Line { number: Int, text: Str }
+data Line { number: Int, text: Str, with_comment: Str }
 
 fn Line.mistake(self, problem: Problem) -> Mistake { Mistake { line_number: @number, problem } }
 
@@ -61,10 +62,12 @@ fn meaningful_lines(input: [u8]) -> (List<Line>, Line) {
     }
 
     (before_comment, _) = whole_line.cut('#')
-    if not before_comment.is_blank() { lines.push(Line { number, text: before_comment.trim() }) }
+    if not before_comment.is_blank() {
+      lines.push(Line { number, text: before_comment.trim(), with_comment: whole_line })
+    }
   }
 
-  (lines, Line { number, text: "" })
+  (lines, Line { number, text: "", with_comment: "" })
 }
 
 // An editor may start a new line at any of these, so a comment mustn't run on past one.
@@ -175,9 +178,12 @@ fn parse_name(line: Line) -> Text {
   // No name can add a line or a column to the table that --tz-only prints.
   claim if succeeds { not result.chars.any(char => char is '\n' | '\r' | '\t') }
 
-  words = line.text.words().list()
+  // Here a comment begins only at a # that stands alone, since any other may be meant for the name.
+  all_words = line.with_comment.words().list()
+  words = all_words[..all_words.find("#") else all_words.size]
   ["region", _, ..] = words else fail line.mistake(:expected_region)
   name = words[1..].join(" ")
+  if name.has('#') { fail line.mistake(:hash_in_name) }
   if name.chars.any(char => char.is_unsafe_to_print()) { fail line.mistake(:unprintable_name) }
   name
 }
