@@ -1,7 +1,7 @@
 # Notes
 
 ## Open questions about the spec
-None. The owner has settled the earlier ones, and their answers are among the rules below.
+None. The owner has settled the earlier ones, and their answers are in README.md and below.
 
 ## Rules that must always hold
 1. The rule and its exceptions give the table's offset at every second of the range.
@@ -57,8 +57,7 @@ None. The owner has settled the earlier ones, and their answers are among the ru
   and not those that `--from` had left out already.
 - The "Check by hand" list is printed only with `--current` and several regions, even if it's
   empty, and never with `--tz-only`. It keeps the input's order, and doesn't change the exit code.
-- `--tz-only` goes by the chosen rule alone. If that has no TZ string, an equally good rule that has
-  one doesn't stand in for it. `--all-ties` is accepted, and changes nothing.
+- With `--tz-only`, `--all-ties` is accepted, and changes nothing.
 - `--tz-only` writes its lines to standard error after the table, and not at all if the table was
   lost. If they can't be written, the exit code is still 0.
 - There's no TZ string for a rule whose switch can cross New Year, by UTC or by local time.

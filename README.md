@@ -30,6 +30,10 @@ is what the local clock shows as it's about to change. A router uses an exceptio
 "from" up to, but not including, its "until", and follows the rule at all other times. "First
 disagreement" and "Stays right" are about the rule alone, without its exceptions.
 
+Fixed tie-breaks, which NOTES.md lists, choose among equally good rules, even if the winner is wrong
+for longer or has no TZ string. Equally good rules are compared only after the range, so they may
+differ within it without the report saying so.
+
 Years under an earlier law count as much as recent ones, and can tip the choice to a rule that's a
 day off today's law. `--current` leaves those years out. Without it, a report that has more
 exceptions in the current years than `--current` would need ends with a warning:
@@ -75,10 +79,11 @@ The list doesn't change the exit code. A region's reasons come in this order:
 | `changed since 2026` | The current years begin with "this year", and this is the last year left out. The law may be new, or this year's rows may have been forgotten. |
 | `table ends with 2021` | The table's last year is over, so "Stays right" is unknown. |
 
-**Its limit:** a table can't tell a new law from a one-off change in its last year. And any past
+**Its limits:** a table can't tell a new law from a one-off change in its last year. And any past
 one-off ends the current years, which can leave more ties. Chile's late summer of 2022 leaves
 Santiago only the years from 2023, though its law dates from 2019. Rows that stop before last
 year can't be told from an abolished summer time, so they may give no reason to check the region.
+`--current` may also choose an announced law before it's in force.
 
 ## A table for a firmware build
 With `--tz-only`, each region gets one line, in input order: its name, one tab and its TZ string.
@@ -127,7 +132,8 @@ time.
 
 A `#` begins a comment, so a name can't hold a `#`. On a region line, the first `#` needs a space or
 a tab before it, and a space, a tab or the line's end after it. So `region Site #1` and `region C#`
-are refused as mistakes.
+are refused as mistakes. Names that only look alike, such as one with a no-break space, are
+different regions.
 
 All of the tz database from 1800 to 2100 takes about 0.2 s, with or without `--current`. Tables
 unlike any real one can take far longer: one fit of 400 random changes among three offsets takes
@@ -142,7 +148,8 @@ most of the lemmas are in src/proofs/.
 **Proved,** for every run that ends without a panic:
 - A table's changes are exactly its rows, and no row is dropped or given to another region. An
   accepted table has no repeated region, no two changes at one instant, no change outside its years
-  and none that leaves the offset as it was. If one table is refused, no report is printed.
+  and none that leaves the offset as it was. Each row's time is in UTC, or in the offset just before
+  or after its change. If one table is refused, no report is printed.
 - A rule's switches fall where their patterns say in the Gregorian calendar, and take turns in every
   year. The rule changes the clock at those switches and at no other time.
 - With its exceptions, the rule gives the table's offset at every second of the range. No exception
@@ -164,12 +171,15 @@ most of the lemmas are in src/proofs/.
   "Fitting the law in force" says. They never need more exceptions than a fit from this year does.
 - The warning about old years is due exactly if the rule has more exceptions in the current years
   than a fit of those years alone needs. The year that it names is the first current year.
-- A region's reasons to be checked by hand are exactly its first disagreement and its soonest tie,
-  each with the right year, and the lack of a TZ string. If it has no reason, its rule alone is
-  right from the range's start to the table's end, and no other is equally good.
+- A region's reasons to be checked by hand are exactly those of the five that apply, each with the
+  right year. If it has no reason, its table hasn't ended, its rule alone is right from the range's
+  start to the table's end, and no other is equally good. That rule was also right in the year
+  before "this year", if the outer range has that year.
 - A run with `--tz-only` that succeeds has printed just each region's name, a tab, its TZ string and
   a newline, in input order. Each string is made from the chosen rule, and is the one in that
   region's report. If a region has no TZ string, nothing is printed.
+- After that table, it has sent standard error just one warning for each region that has a reason,
+  in input order. What a warning says is only tested.
 - A name is never printed with a tab, an LF or a CR in it.
 
 **Only tested:**
@@ -179,13 +189,15 @@ most of the lemmas are in src/proofs/.
 - Printing the rest of a report, including the rule's words, the warnings and the count of days.
   Tests read the report back, and try every pattern as words.
 - Splitting the input into lines, dropping comments, reading a table's three heading lines, refusing
-  a fraction of a second, and that a correct table is accepted. A row's time and offset mean what
-  Stet's standard library reads them as.
+  a `#` in a name or a fraction of a second, the line that a refusal names, and that a correct table
+  is accepted. A row's time and offset mean what Stet's standard library reads them as.
 - That the fit uses the options that you gave and today's date, with or without `--tz-only`.
-- With `--tz-only`, the exit code, the message and the order of refusals. Tests also compare its
-  output with the printed reports, on invented tables and on every real zone.
+- With `--tz-only`, the exit code, the message, the order of refusals, and each warning's name,
+  reasons and date. Tests also compare its table and its warnings with the printed reports, on
+  invented tables and on every real zone.
 - That the "Check by hand" list names just the regions that have a reason, in order, and agrees with
-  their printed reports. That a report with `--current` never warns about old years.
+  their printed reports. The order of a region's reasons. That a report with `--current` never warns
+  about old years.
 - Which of two patterns is the more usual, and that years outside the range don't decide between
   rules that the tie-breaks leave level.
 - That a run ends, and doesn't panic. The search and the current years are also compared with a

@@ -1,4 +1,5 @@
 # Reviews
+The owner has since settled all ten questions below. README.md says what holds today.
 
 ## 2027-01-07, of commit 4a56d79
 **No bug was found.** Real zones below are from tz database 2025b, run with `--today 2027-01-07`.
