@@ -899,3 +899,130 @@ test "an equally good rule doesn't stand in for one with no TZ string" with scen
 
   expect_refusal("--tz-only --all-ties", input, 2, "Late: its rule has no TZ string")
 }
+
+test "--all-ties gives each equally good rule in full, with the soonest first" with scenarios {
+  expected = """
+    America/Santiago, 2019 to 2027
+    Rule: -04:00, with summer time at -03:00
+      from the first Sunday on or after September 2 at 00:00
+      until the first Sunday of April at 00:00, across New Year
+    TZ string: <-04>4<-03>,M9.1.6/24,M4.1.0/0
+    Exceptions: 1
+      use -04:00 from 2022-09-04T04:00:00Z until 2022-09-11T04:00:00Z
+    First disagreement: 2022-09-04T04:00:00Z, when the rule gives -03:00 and the table -04:00
+    Stays right from 2027-01-07: at least 359 days, to the end of the table
+    Equally good rules: 5, and the choice first matters in 2028
+      differs at 2028-09-03T04:00:00Z: -04:00, with summer time at -03:00
+        from the first Sunday on or after September 5 at 00:00
+        until the first Sunday of April at 00:00, across New Year
+      differs at 2028-09-03T04:00:00Z: -04:00, with summer time at -03:00
+        from the first Sunday on or after September 5 at 00:00
+        until the first Sunday on or after April 2 at 00:00, across New Year
+      differs at 2029-04-01T03:00:00Z: -04:00, with summer time at -03:00
+        from the first Sunday on or after September 2 at 00:00
+        until the first Sunday on or after April 2 at 00:00, across New Year
+      differs at 2029-04-01T03:00:00Z: -04:00, with summer time at -03:00
+        from the first Sunday on or after September 3 at 00:00
+        until the first Sunday on or after April 2 at 00:00, across New Year
+      differs at 2029-09-02T04:00:00Z: -04:00, with summer time at -03:00
+        from the first Sunday on or after September 3 at 00:00
+        until the first Sunday of April at 00:00, across New Year
+    """
+  expect_report("--all-ties", real_table("America/Santiago", 2019, 2027), expected, "2027-01-07")
+}
+
+test "reads a file from Windows, with fixed dates and an offset that has seconds" with scenarios {
+  tables = real_table("Asia/Baghdad", 1992, 2007) + real_table("Africa/Monrovia", 1970, 1973)
+  expected = """
+    Asia/Baghdad, 1992 to 2007
+    Rule: +03:00, with summer time at +04:00
+      from April 1 at 03:00
+      until October 1 at 04:00
+    TZ string: <+03>-3<+04>,J91/3,J274/4
+    Exceptions: none
+    First disagreement: none through 2007, where the table ends
+    Stays right from 2027-01-07: unknown, since the table ends with 2007
+    Equally good rules: none
+
+    Africa/Monrovia, 1970 to 1973
+    Rule: +00:00 all year
+    TZ string: <+00>0
+    Exceptions: 1
+      use -00:44:30 from 1970-01-01T00:00:00Z until 1972-01-07T00:44:30Z
+    First disagreement: 1970-01-01T00:00:00Z, when the rule gives +00:00 and the table -00:44:30
+    Stays right from 2027-01-07: unknown, since the table ends with 1973
+    Equally good rules: 1, and the choice first matters in 2027
+      differs at 2027-01-07T00:00:00Z: -00:44:30 all year
+    """
+  expect_report("-", "\u{feff}" + tables.replace("\n", "\r\n"), expected, "2027-01-07")
+}
+
+test "a change at a leap second is reported at the next midnight" with scenarios {
+  input = "region Leap\nyears 2015 2017\noffset +01:00\n2015-06-30T23:59:60Z +02:00\n"
+  expected = """
+    Leap, 2015 to 2017
+    Rule: +02:00 all year
+    TZ string: <+02>-2
+    Exceptions: 1
+      use +01:00 from 2015-01-01T00:00:00Z until 2015-07-01T00:00:00Z
+    First disagreement: 2015-01-01T00:00:00Z, when the rule gives +02:00 and the table +01:00
+    Stays right from 2015-06-30: no, the rule alone is already wrong
+    Equally good rules: 1, and the choice first matters in 2018
+      differs at 2018-01-01T00:00:00Z: +01:00 all year
+    """
+  expect_report("", input, expected, "2015-06-30")
+}
+
+test "a table's very last day gives no reason to check it" with scenarios {
+  input = real_table("Asia/Tokyo", 2020, 2027) + real_table("Asia/Tehran", 2021, 2027)
+  expected = """
+    Asia/Tokyo, 2020 to 2027
+    Earlier years left out: none
+    Rule: +09:00 all year
+    TZ string: <+09>-9
+    Exceptions: none
+    First disagreement: none through 2027, where the table ends
+    Stays right from 2027-12-31: at least 1 day, to the end of the table
+    Equally good rules: none
+
+    Asia/Tehran, 2023 to 2027
+    Earlier years left out: 2021 to 2022
+    Rule: +03:30 all year
+    TZ string: <+0330>-3:30
+    Exceptions: none
+    First disagreement: none through 2027, where the table ends
+    Stays right from 2027-12-31: at least 1 day, to the end of the table
+    Equally good rules: none
+
+    Check by hand: 0 of 2 regions
+    """
+  expect_report("--current", input, expected, "2027-12-31")
+}
+
+test "--tz-only prints a string that's already wrong, and warns with today's date" with scenarios {
+  input = real_table("America/Santiago", 2019, 2027)
+  with_tool(() => {
+    expect run_command("--tz-only --today 2022-09-08", input: input) == CommandResult {
+      stdout: "America/Santiago\t<-04>4<-03>,M9.1.6/24,M4.1.0/0\n",
+      stderr: "clockfit: America/Santiago: wrong in 2022, tie in 2028, next wrong on 2022-09-08\n",
+    }
+  })
+}
+
+test "a change at a fraction of a second is refused" with scenarios {
+  input = "region Europe/Berlin\nyears 2027 2027\noffset +01:00\n2027-03-28T01:00:00.5Z +02:00\n"
+  expect_refusal("--today 2027-01-07", input, 1, "line 4: a change has to be on a whole second")
+}
+
+test "names that differ only in their spacing are a repeated region" with scenarios {
+  input = "region New Town\nyears 2027 2027\noffset +01:00\n"
+    + "region New \t Town # Again.\nyears 2027 2027\noffset +02:00\n"
+  expect_refusal("--today 2027-01-07", input, 1, "line 4: this region already has a table")
+}
+
+test "a lone CR can't hide the last row in a comment" with scenarios {
+  input = "region Europe/Berlin\nyears 2027 2027\noffset +01:00\n"
+    + "# Announced.\r2027-03-28T01:00:00Z +02:00\n"
+  message = "line 4: this line has a line break other than LF or CR LF"
+  expect_refusal("--today 2027-01-07", input, 1, message)
+}
