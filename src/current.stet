@@ -1,4 +1,4 @@
-// Finds the years in which a region has kept to the law that's in force.
+// Chooses the years to fit, and finds those in which a region has kept to the law that's in force.
 import time
 import ./calendar { Day, new_year }
 import ./region { Years }
@@ -7,6 +7,26 @@ import ./search { Fit, are_exceptions_to, exceptions_to, fit, score_in, takes_pa
 import ./timeline { Span, Timeline, first_disagreement }
 
 part proofs/current
+
+// Which years to fit. --current asks for the second.
+pub type Scope = all_years | law_in_force
+
+// `outer` is the years that were asked for, and `range` is those of them that are in scope.
+pub data FittedYears { scope: Scope, outer: Years, range: Years }
+  where outer.first <= range.first and range.last == outer.last
+
+pub fn fitted_years(actual: Timeline, outer: Years, scope: Scope, today: Day) -> FittedYears {
+  claim result.scope == scope and result.outer == outer
+  claim if scope == :all_years { result.range == outer }
+  claim if scope == :law_in_force { result.range == current_years(actual, outer, today) }
+
+  range = match scope {
+    :all_years => outer
+    :law_in_force => current_years(actual, outer, today)
+  }
+
+  FittedYears { scope, outer, range }
+}
 
 // The rule is the chosen one, or an equally good one that's wrong at the very same seconds.
 spec fn is_possible_law(rule: Rule, best: Fit, actual: Timeline, span: Span) -> Bool {
@@ -79,15 +99,15 @@ fn year_within(outer: Years, today: Day) -> time.Year {
   calendar.date_of(today).year.clamp(outer.first, outer.last)
 }
 
-// Returns the last year of `outer` that `range` leaves out, if `range` begins with this year. No
-// past year then bears out the law, which may only be rows that were forgotten.
-pub fn changed_since(outer: Years, range: Years, today: Day) -> time.Year? {
-  spec now = min(max(calendar.year_at(today), outer.first), outer.last)
-  claim (result is not none) == (outer.first < range.first and range.first == now)
+// Returns the last year that's left out, if the range begins with this year. No past year then
+// bears out the law, which may only be rows that were forgotten.
+pub fn FittedYears.changed_since(self, today: Day) -> time.Year? {
+  spec now = min(max(calendar.year_at(today), @outer.first), @outer.last)
+  claim (result is not none) == (@outer.first < @range.first and @range.first == now)
   claim if result is some(year) { year == now - 1 }
 
-  if outer.first < range.first and range.first == year_within(outer, today) {
-    range.first - 1
+  if @outer.first < @range.first and @range.first == year_within(@outer, today) {
+    @range.first - 1
   } else {
     none
   }

@@ -1,8 +1,8 @@
 // Works out all that a region's report says, so that claims can cover it.
 import time
 import ./calendar { Day, Instant, new_year, seconds_per_day }
-import ./current { changed_since, tipped_since }
-import ./posix
+import ./current { FittedYears, Scope, fitted_years, tipped_since }
+import ./posix { TzString }
 import ./region { Region, Years }
 import ./rule { Rule, is_right }
 import ./search { Fit, fit, ranks_as_high }
@@ -10,7 +10,11 @@ import ./ties { Tie, ties }
 import ./timeline { Disagreement, Span, Timeline, first_disagreement }
 
 pub data Findings {
+  region_name: Text,
+  table_years: Years,
+  fitted: FittedYears,
   best: Fit,
+  tz: TzString?,
   first: Disagreement?,
   outlook_from: Instant,
   outlook: Outlook,
@@ -27,18 +31,23 @@ spec fn first_errs_at(rule: Rule, table: Timeline, from: Int, at: Int, until: In
   from <= at < until and is_right(rule, table, from, at) and rule.shows(at) != table.shows(at)
 }
 
-// The rule is fitted to `range`, and then also tried on any later years that the table has. `range`
-// is `outer`, less any years that --current left out.
-pub fn examine(region: Region, outer: Years, range: Years, today: Day) -> Findings {
+// The rule is fitted to the years of `outer` that are in scope, and then also tried on any later
+// years that the table has.
+pub fn examine(region: Region, outer: Years, scope: Scope, today: Day) -> Findings {
   spec table = region.timeline
   spec rule = result.best.rule
-  spec start = new_year(range.first)
-  spec end = new_year(range.last + 1)
+  spec years = result.fitted.range
+  spec start = new_year(years.first)
+  spec end = new_year(years.last + 1)
   spec table_end = new_year(region.years.last + 1)
   spec midnight = today * seconds_per_day
+  spec previous_year = max(min(calendar.year_at(today), outer.last) - 1, outer.first)
 
-  claim result.best.reproduces(table, range.span()) and result.best.is_best(table, range.span())
-  claim every tie in result.tied { ranks_as_high(rule, tie.rival, table, range.span()) }
+  claim result.region_name == region.name and result.table_years == region.years
+  claim result.fitted == fitted_years(table, outer, scope, today)
+  claim result.best.reproduces(table, years.span()) and result.best.is_best(table, years.span())
+  claim every tie in result.tied { ranks_as_high(rule, tie.rival, table, years.span()) }
+  claim result.tz == posix.tz_string(rule)
   claim match result.first {
     none => is_right(rule, table, start, table_end)
     some(first) => first_errs_at(rule, table, start, first.at, table_end)
@@ -68,9 +77,9 @@ pub fn examine(region: Region, outer: Years, range: Years, today: Day) -> Findin
     }
   }
 
-  claim result.is_stale == not is_right(rule, table, new_year(range.last), end)
-  claim result.tipped_since == tipped_since(result.best, table, range, today)
-  claim result.changed_since == changed_since(outer, range, today)
+  claim result.is_stale == not is_right(rule, table, new_year(years.last), end)
+  claim result.tipped_since == tipped_since(result.best, table, years, today)
+  claim result.changed_since == result.fitted.changed_since(today)
 
   // A rule with no reason to be checked by hand is safe to ship by itself, and its table hasn't
   // ended.
@@ -80,11 +89,22 @@ pub fn examine(region: Region, outer: Years, range: Years, today: Day) -> Findin
       and result.best.rivals.is_empty()
   }
 
+  // It was right last year too, if the outer range has that year. So a year whose rows were
+  // forgotten can't pass as a new law.
+  claim if result.reasons().is_empty() { is_right(rule, table, new_year(previous_year), table_end) }
+
+  fitted = fitted_years(region.timeline, outer, scope, today)
+  range = fitted.range
+  proof calendar.years_apart(range.first, previous_year)
   span = range.span()
   best = fit(region.timeline, span)
   now = today * seconds_per_day
   outlook_from = max(now, span.from)
   Findings {
+    region_name: region.name,
+    table_years: region.years,
+    fitted,
+    tz: posix.tz_string(best.rule),
     first: first_disagreement_since(span.from, best.rule, region),
     outlook_from,
     outlook: outlook_since(outlook_from, best.rule, region),
@@ -92,7 +112,7 @@ pub fn examine(region: Region, outer: Years, range: Years, today: Day) -> Findin
     tied: ties(best.rule, best.rivals, max(now, span.until)),
     is_stale: errs_in_last_year(best, range),
     tipped_since: tipped_since(best, region.timeline, range, today),
-    changed_since: changed_since(outer, range, today),
+    changed_since: fitted.changed_since(today),
     best,
   }
 }
@@ -137,7 +157,7 @@ pub fn Findings.reasons(self) -> List<Reason> {
     result.has(reason) == match reason {
       :wrong_in(year) => @first is some(first) and is_in_year(first.at, year)
       :tie_in(year) => @tied.size > 0 and is_in_year(@tied[0].differs_at, year)
-      :no_tz_string => posix.tz_string(@best.rule) is none
+      :no_tz_string => @tz is none
       :changed_since(year) => @changed_since == year
       :table_ends_with(year) => @outlook == :past_the_table(year)
     }
@@ -146,14 +166,14 @@ pub fn Findings.reasons(self) -> List<Reason> {
   claim result.is_empty()
     == (@first is none
       and @tied.is_empty()
-      and posix.tz_string(@best.rule) is not none
+      and @tz is not none
       and @changed_since is none
       and @outlook is not :past_the_table(_))
 
   var reasons = List<Reason>()
   if @first is some(first) { reasons.push(:wrong_in(calendar.year_of(first.at))) }
   if @tied.first() is some(soonest) { reasons.push(:tie_in(calendar.year_of(soonest.differs_at))) }
-  if posix.tz_string(@best.rule) is none { reasons.push(:no_tz_string) }
+  if @tz is none { reasons.push(:no_tz_string) }
   if @changed_since is some(year) { reasons.push(:changed_since(year)) }
   if @outlook is :past_the_table(year) { reasons.push(:table_ends_with(year)) }
   reasons

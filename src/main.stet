@@ -6,8 +6,10 @@ import io
 import system
 import time
 import ./calendar { Day }
+import ./current { Scope }
+import ./findings { Findings, examine }
 import ./region { Region, Years, parse_regions }
-import ./report { Report, are_warnings_of, checklist, is_table_of, report, tz_table, tz_warnings }
+import ./report { are_warnings_of, checklist, is_table_of, report, tz_table, tz_warnings }
 
 // Fits a short yearly daylight saving rule to each region's clock changes.
 // It reads FILE, or else standard input, which holds one or more tables like this:
@@ -39,6 +41,10 @@ Options is cli.Cli {
   file as "FILE", from as "--from YEAR", to as "--to YEAR", today as "--today DATE"
 }
 
+fn Options.scope(self) -> Scope {
+  if @current { :law_in_force } else { :all_years }
+}
+
 data Failure { exit_code: u8, message: Text }
 
 const bad_table: u8 = 1
@@ -54,40 +60,39 @@ fn outer_range(region: Region, options: Options) -> Years {
   }
 }
 
-fn reports_on(regions: [Region], options: Options, today: Day) -> List<Report> {
+fn examine_all(regions: [Region], options: Options, today: Day) -> List<Findings> {
   claim if succeeds {
-    result.size == regions.size and every i, one in result { one.region_name == regions[i].name }
+    result.size == regions.size
+      and every i, found in result { found.region_name == regions[i].name }
   }
 
   // --tz-only has no part in the choice of years or of a rule.
   claim if succeeds {
     every i, region in regions {
       region.years.narrowed(options.from, options.to) is some(outer)
-        and result[i] == report(region, outer, today, options.all_ties, options.current)
+        and result[i] == examine(region, outer, options.scope(), today)
     }
   }
 
-  regions.map(region => {
-    report(region, outer_range(region, options), today, options.all_ties, options.current)
-  })
+  regions.map(region => examine(region, outer_range(region, options), options.scope(), today))
 }
 
-fn output_for(reports: [Report], options: Options) -> Text {
-  claim if options.tz_only and reports.any(one => one.tz is none) {
+fn output_for(examined: [Findings], options: Options) -> Text {
+  claim if options.tz_only and examined.any(found => found.tz is none) {
     fails Failure { exit_code: bad_request, .. }
   } else {
-    succeeds and if options.tz_only { is_table_of(result.bytes, reports) }
+    succeeds and if options.tz_only { is_table_of(result.bytes, examined) }
   }
 
   if options.tz_only {
-    return tz_table(reports) catch missing {
+    return tz_table(examined) catch missing {
       message = "{missing.region_name}: its rule has no TZ string"
       fail Failure { exit_code: bad_request, message }
     }
   }
 
-  var output = reports.map(one => one.text).join("\n")
-  if options.current and reports.size > 1 { output.add("\n{checklist(reports)}") }
+  var output = examined.map(found => report(found, options.all_ties)).join("\n")
+  if options.current and examined.size > 1 { output.add("\n{checklist(examined)}") }
   output
 }
 
@@ -100,8 +105,8 @@ fn run(options: Options) {
   claim before io.with_stdout(_) { output_for returned _ }
   claim if succeeds and options.tz_only {
     any parse_regions(_) returned regions {
-      any reports_on(fitted, _, _) returned reports {
-        fitted == regions and io.printed() is some(table) and is_table_of(table, reports)
+      any examine_all(given, _, _) returned examined {
+        given == regions and io.printed() is some(table) and is_table_of(table, examined)
       }
     }
   }
@@ -109,8 +114,8 @@ fn run(options: Options) {
   claim never uses Log except [Stderr.write]
   claim before Stderr.write(_) { options.tz_only and io.with_stdout returned _ }
   claim if succeeds and options.tz_only {
-    any reports_on(_, _, _) returned reports {
-      are_warnings_of(Stderr.write.calls.flat_map(call => call.args.bytes), reports)
+    any examine_all(_, _, _) returned examined {
+      are_warnings_of(Stderr.write.calls.flat_map(call => call.args.bytes), examined)
     }
   }
 
@@ -125,14 +130,14 @@ fn run(options: Options) {
   }
 
   today = (options.today else time.date(Clock.now())).day_number()
-  reports = reports_on(regions, options, today)
-  output = output_for(reports, options)
+  examined = examine_all(regions, options, today)
+  output = output_for(examined, options)
   io.with_stdout(print => print(output)) catch e {
     fail Failure { exit_code: lost_output, message: "the report is incomplete: {e}" }
   }
 
   // The table is whole, so the run succeeds even if this can't be written.
-  if options.tz_only { _ = Stderr.write(tz_warnings(reports)) }
+  if options.tz_only { _ = Stderr.write(tz_warnings(examined)) }
 }
 
 fn main() -> u8 {

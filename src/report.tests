@@ -1,17 +1,23 @@
 import time
+import ./calendar { Day }
+import ./findings { examine }
 import ./invented { Eras, region_of_eras }
 import ./model { every_pattern }
 import ./pattern { Switch }
 import ./reader { read_instant, read_offset, read_pattern, read_rule, reasons_shown }
-import ./region { parse_regions }
+import ./region { Region, parse_regions }
 import ./rule { Offsets, Seasons }
 import ./samples { real_region }
-import ./timeline { Change, Span, Timeline }
+import ./timeline { Change, Disagreement, Span, Timeline }
+
+fn whole_report(region: Region, today: Day) -> Text {
+  report(examine(region, region.years, :all_years, today), lists_all_ties: false)
+}
 
 fn report_on(name: Str, first: Int, last: Int, today: Str) -> Text {
   region = real_region(name, first, last)
   date = time.Date.parse(today) else panic("that's a date")
-  report(region, region.years, date.day_number()).text
+  whole_report(region, date.day_number())
 }
 
 fn line_about(label: Str, text: Str) -> Text? {
@@ -55,7 +61,7 @@ test "warns of an exception that runs into the last year, even by a second" {
     "region A\nyears 2020 2025\noffset +01:00\n2021-06-01T00:00:00Z +02:00\n"
       + "2022-06-01T00:00:00Z +03:00\n{until} +01:00"
   )[0]
-  text = report(region, region.years, today: 0).text
+  text = whole_report(region, today: 0)
   expect text.contains("Rule: +01:00 all year") and text.contains("until {until}")
   expect text.contains("Warning: the rule needs an exception in 2025") == warns
 }
@@ -67,7 +73,7 @@ test "warns of an old law's exception that lies partly in the current years" {
     "region A\nyears 2000 2027\noffset +01:00\n2001-02-01T00:00:00Z +03:00\n"
       + "2002-06-01T00:00:00Z +01:00\n{change} +02:00"
   )[0]
-  text = report(region, region.years, today: 21_000).text
+  text = whole_report(region, today: 21_000)
   expect text.contains("Rule: +01:00 all year") and text.contains("use +02:00 from {change}")
   expect text.ends_with(
     "Warning: another rule needs fewer exceptions from {first} on. --current finds it.\n"
@@ -95,10 +101,9 @@ test "equally good rules are compared after both the range and today" {
 
 test "equally good rules are compared from the range's end, though the table goes on" {
   region = real_region("America/Caracas", 2010, 2025)
-  expect line_about(
-    "  differs at",
-    report(region, Years { first: 2010, last: 2017 }, today: 0).text,
-  ) == "  differs at 2018-01-01T00:00:00Z: -04:30 all year"
+  found = examine(region, Years { first: 2010, last: 2017 }, :all_years, today: 0)
+  expect line_about("  differs at", report(found, lists_all_ties: false))
+    == "  differs at 2018-01-01T00:00:00Z: -04:30 all year"
 }
 
 test "says when a TZ string needs more than POSIX" {
@@ -115,7 +120,7 @@ test "fits changes at New Year, in the first and the last years that a table can
   }
 
   region = parse_regions(input)[0]
-  text = report(region, region.years, today: 0).text
+  text = whole_report(region, today: 0)
   expect text.contains("from December 31 at 20:59:59\n  until January 1 at 00:00, across New Year")
   expect text.contains("TZ string: none,") and text.contains("Exceptions: none")
 }
@@ -137,8 +142,8 @@ test "a rule's words read back" (offsets: Offsets, begins: Switch, ends: Switch)
 
 // What's found is proved, so this covers the rest: that the report says it.
 fn expect_findings_read_back(region: Region, today: Day) {
-  found = examine(region, region.years, region.years, today)
-  text = report(region, region.years, today, lists_all_ties: true).text
+  found = examine(region, region.years, :all_years, today)
+  text = report(found, lists_all_ties: true)
   lines = text.lines()
   expect read_rule(lines[1].trim_prefix("Rule: "), lines[2..]) == found.best.rule
 
@@ -179,10 +184,11 @@ fn expect_findings_read_back(region: Region, today: Day) {
   expect text.contains("Warning: the rule needs") == found.is_stale
   expect text.count("Warning:") == Int(found.is_stale) + Int(found.tipped_since is not none)
 
-  current = report(region, region.years, today, is_current: true)
-  expect not current.text.contains("Warning: another rule")
-  expect line_about("Warning: another rule", text) == warning_due(text, current.text)
-  reasons = reasons_shown(current.text)
+  current = examine(region, region.years, :law_in_force, today)
+  current_text = report(current, lists_all_ties: false)
+  expect not current_text.contains("Warning: another rule")
+  expect line_about("Warning: another rule", text) == warning_due(text, current_text)
+  reasons = reasons_shown(current_text)
   expect checklist([current]).lines()[1..]
     == if reasons.is_empty() { [] } else { ["  {region.name}: {reasons.join(", ")}"] }
 }
