@@ -6,10 +6,12 @@ import io
 import system
 import time
 import ./calendar { Day }
+import ./checklist { checklist }
 import ./current { Scope }
 import ./findings { Findings, examine }
 import ./region { Region, Years, parse_regions }
-import ./report { are_warnings_of, checklist, is_table_of, report, tz_table, tz_warnings }
+import ./report { report }
+import ./tz_only { are_warnings_of, is_table_of, tz_table, tz_warnings }
 
 // Fits a short yearly daylight saving rule to each region's clock changes.
 // It reads FILE, or else standard input, which holds one or more tables like this:

@@ -1,7 +1,7 @@
 // Puts what was found about a region into words.
 import ./calendar { date_text, instant_text, seconds_per_day }
 import ./current { FittedYears }
-import ./findings { Findings, Reason }
+import ./findings { Findings }
 import ./offset { offset_text }
 import ./posix { TzString }
 import ./region { Years }
@@ -126,84 +126,4 @@ fn staleness_warning(range: Years) -> Text {
 
 fn old_years_warning(first_current_year: Int) -> Text {
   "Warning: another rule needs fewer exceptions from {first_current_year} on. --current finds it.\n"
-}
-
-pub fn checklist(regions: [Findings]) -> Text {
-  listed = regions.filter_map(found => {
-    if found.reasons().is_empty() { none } else { "  {name_and_reasons(found)}\n" }
-  })
-
-  "Check by hand: {listed.size} of {regions.size} regions\n{listed.join("")}"
-}
-
-fn name_and_reasons(found: Findings) -> Text {
-  "{found.region_name}: {found.reasons().map(reason => reason_words(reason)).join(", ")}"
-}
-
-fn reason_words(reason: Reason) -> Text {
-  match reason {
-    :wrong_in(year) => "wrong in {year}"
-    :tie_in(year) => "tie in {year}"
-    :no_tz_string => "no TZ string"
-    :changed_since(year) => "changed since {year}"
-    :table_ends_with(year) => "table ends with {year}"
-  }
-}
-
-pub data NoTzString { region_name: Text }
-
-// Each region has a TZ string, and the output is just their lines, in order.
-pub spec fn is_table_of(output: [u8], regions: [Findings]) -> Bool {
-  (every found in regions { found.tz is not none })
-    and output == regions.flat_map(found => {
-      if found.tz is some(tz) { "{found.region_name}\t{tz.text}\n".bytes } else { [] }
-    })
-}
-
-// A line for each region, for a build to read. A report prints the same findings, so the two can't
-// disagree.
-pub fn tz_table(regions: [Findings]) -> Text {
-  claim if regions.first_where(found => found.tz is none) is some(first) {
-    fails NoTzString { region_name: first.region_name }
-  } else {
-    succeeds and is_table_of(result.bytes, regions)
-  }
-
-  var lines = ""
-  for found in regions {
-    tz = found.tz else fail NoTzString { region_name: found.region_name }
-    lines.add("{found.region_name}\t{tz.text}\n")
-  }
-
-  lines
-}
-
-// The output is just a line for each region that has a reason, in order.
-pub spec fn are_warnings_of(output: [u8], regions: [Findings]) -> Bool {
-  output == regions.flat_map(found => if found.reasons().is_empty() {
-    []
-  } else {
-    tz_warning(found).bytes
-  })
-}
-
-// What standard error says beside the table, which comes without the reports.
-pub fn tz_warnings(regions: [Findings]) -> Text {
-  claim are_warnings_of(result.bytes, regions)
-
-  var lines = ""
-  for found in regions {
-    if not found.reasons().is_empty() { lines.add(tz_warning(found)) }
-  }
-
-  lines
-}
-
-fn tz_warning(found: Findings) -> Text {
-  var line = "clockfit: {name_and_reasons(found)}"
-  if found.outlook is :right_until(at) {
-    line.add(", next wrong on {date_text(calendar.day_of(at))}")
-  }
-
-  line + "\n"
 }

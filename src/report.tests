@@ -1,5 +1,6 @@
 import time
 import ./calendar { Day }
+import ./checklist { checklist }
 import ./findings { examine }
 import ./invented { Eras, region_of_eras }
 import ./model { every_pattern }
