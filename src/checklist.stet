@@ -18,7 +18,7 @@ fn reason_words(reason: Reason) -> Text {
     :wrong_in(year) => "wrong in {year}"
     :tie_in(year) => "tie in {year}"
     :no_tz_string => "no TZ string"
-    :changed_since(year) => "changed since {year}"
+    :changed_after(year) => "changed since {year}"
     :table_ends_with(year) => "table ends with {year}"
   }
 }

@@ -8,6 +8,17 @@ import ./timeline { Span, Timeline, first_disagreement }
 
 part proofs/current
 
+// "This year" is today's, moved to the nearer end of the outer range if it's outside.
+pub spec fn this_year_in(outer: Years, today: Day) -> Int {
+  min(max(calendar.year_at(today), outer.first), outer.last)
+}
+
+fn find_this_year(outer: Years, today: Day) -> time.Year {
+  claim result == this_year_in(outer, today)
+
+  calendar.date_of(today).year.clamp(outer.first, outer.last)
+}
+
 // Which years to fit. --current asks for the second.
 pub type Scope = all_years | law_in_force
 
@@ -26,6 +37,20 @@ pub fn fitted_years(actual: Timeline, outer: Years, scope: Scope, today: Day) ->
   }
 
   FittedYears { scope, outer, range }
+}
+
+// Returns the last year that's left out, if the range begins with this year. No past year then
+// bears out the law, which may only be rows that were forgotten.
+pub fn FittedYears.changed_after(self, today: Day) -> time.Year? {
+  spec now = this_year_in(@outer, today)
+  claim (result is not none) == (@outer.first < @range.first and @range.first == now)
+  claim if result is some(year) { year == now - 1 }
+
+  if @outer.first < @range.first and @range.first == find_this_year(@outer, today) {
+    @range.first - 1
+  } else {
+    none
+  }
 }
 
 // The rule is the chosen one, or an equally good one that's wrong at the very same seconds.
@@ -50,7 +75,7 @@ spec fn is_kept(rule: Rule, actual: Timeline, from: Int, until: Int) -> Bool {
 
 // The years of `outer` from this year on, and the earlier ones that kept to the same law.
 pub fn current_years(actual: Timeline, outer: Years, today: Day) -> Years {
-  spec now = min(max(calendar.year_at(today), outer.first), outer.last)
+  spec now = this_year_in(outer, today)
   spec ahead = Years { first: now, last: outer.last }.span()
 
   claim outer.first <= result.first <= now and result.last == outer.last
@@ -72,7 +97,7 @@ pub fn current_years(actual: Timeline, outer: Years, today: Day) -> Years {
     current.exceptions.size <= best.exceptions.size
   }
 
-  this_year = year_within(outer, today)
+  this_year = find_this_year(outer, today)
   proof is_kept_for_no_years(actual, this_year)
   if this_year == outer.first { return outer }
 
@@ -92,25 +117,6 @@ pub fn current_years(actual: Timeline, outer: Years, today: Day) -> Years {
   years = Years { first, last: outer.last }
   proof need_no_more(laws, best, actual, first, this_year, span, years.span())
   years
-}
-
-// "This year" is today's, moved to the nearer end of the outer range if it's outside.
-fn year_within(outer: Years, today: Day) -> time.Year {
-  calendar.date_of(today).year.clamp(outer.first, outer.last)
-}
-
-// Returns the last year that's left out, if the range begins with this year. No past year then
-// bears out the law, which may only be rows that were forgotten.
-pub fn FittedYears.changed_since(self, today: Day) -> time.Year? {
-  spec now = min(max(calendar.year_at(today), @outer.first), @outer.last)
-  claim (result is not none) == (@outer.first < @range.first and @range.first == now)
-  claim if result is some(year) { year == now - 1 }
-
-  if @outer.first < @range.first and @range.first == year_within(@outer, today) {
-    @range.first - 1
-  } else {
-    none
-  }
 }
 
 // The best rule, and each rival that these years can't tell from it. A rival with other exceptions
@@ -149,7 +155,7 @@ fn kept_since(rule: Rule, actual: Timeline, earliest: time.Year, until: time.Yea
 
 // Returns the first current year if old years have tipped the choice: that is, if `best`, the fit
 // of all of `outer`, has more exceptions in the current years than a fit of those years alone.
-pub fn tipped_since(best: Fit, actual: Timeline, outer: Years, today: Day) -> time.Year? {
+pub fn better_fit_from(best: Fit, actual: Timeline, outer: Years, today: Day) -> time.Year? {
   proved require best.is_best(actual, outer.span())
   claim if current_years(actual, outer, today) returns years
       and fit(actual, years.span()) returns other {

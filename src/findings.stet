@@ -1,7 +1,7 @@
 // Works out all that a region's report says, so that claims can cover it.
 import time
 import ./calendar { Day, Instant, new_year, seconds_per_day }
-import ./current { FittedYears, Scope, fitted_years, tipped_since }
+import ./current { FittedYears, Scope, better_fit_from, fitted_years, this_year_in }
 import ./posix { TzString }
 import ./region { Region, Years }
 import ./rule { Rule, is_right }
@@ -19,9 +19,9 @@ pub data Findings {
   outlook_from: Instant,
   outlook: Outlook,
   tied: List<Tie>,
-  is_stale: Bool,
-  tipped_since: time.Year?,
-  changed_since: time.Year?,
+  errs_in_last_fitted_year: Bool,
+  better_fit_from: time.Year?,  // The first year that --current would keep.
+  changed_after: time.Year?,    // The last year that --current left out.
 }
 
 // How long the rule stays right without its exceptions.
@@ -41,7 +41,7 @@ pub fn examine(region: Region, outer: Years, scope: Scope, today: Day) -> Findin
   spec end = new_year(years.last + 1)
   spec table_end = new_year(region.years.last + 1)
   spec midnight = today * seconds_per_day
-  spec previous_year = max(min(calendar.year_at(today), outer.last) - 1, outer.first)
+  spec previous_year = max(this_year_in(outer, today) - 1, outer.first)
 
   claim result.region_name == region.name and result.table_years == region.years
   claim result.fitted == fitted_years(table, outer, scope, today)
@@ -77,9 +77,9 @@ pub fn examine(region: Region, outer: Years, scope: Scope, today: Day) -> Findin
     }
   }
 
-  claim result.is_stale == not is_right(rule, table, new_year(years.last), end)
-  claim result.tipped_since == tipped_since(result.best, table, years, today)
-  claim result.changed_since == result.fitted.changed_since(today)
+  claim result.errs_in_last_fitted_year == not is_right(rule, table, new_year(years.last), end)
+  claim result.better_fit_from == better_fit_from(result.best, table, years, today)
+  claim result.changed_after == result.fitted.changed_after(today)
 
   // A rule with no reason to be checked by hand is safe to ship by itself, and its table hasn't
   // ended.
@@ -89,8 +89,8 @@ pub fn examine(region: Region, outer: Years, scope: Scope, today: Day) -> Findin
       and result.best.rivals.is_empty()
   }
 
-  // It was right last year too, if the outer range has that year. So a year whose rows were
-  // forgotten can't pass as a new law.
+  // It was right in the year before this one too, if the outer range has that year. So a year whose
+  // rows were forgotten can't pass as a new law.
   claim if result.reasons().is_empty() { is_right(rule, table, new_year(previous_year), table_end) }
 
   fitted = fitted_years(region.timeline, outer, scope, today)
@@ -110,9 +110,9 @@ pub fn examine(region: Region, outer: Years, scope: Scope, today: Day) -> Findin
     outlook: outlook_since(outlook_from, best.rule, region),
     // Within the range, the exceptions make every rule agree with the table.
     tied: ties(best.rule, best.rivals, max(now, span.until)),
-    is_stale: errs_in_last_year(best, range),
-    tipped_since: tipped_since(best, region.timeline, range, today),
-    changed_since: fitted.changed_since(today),
+    errs_in_last_fitted_year: errs_in_last_fitted_year(best, range),
+    better_fit_from: better_fit_from(best, region.timeline, range, today),
+    changed_after: fitted.changed_after(today),
     best,
   }
 }
@@ -129,7 +129,7 @@ fn outlook_since(from: Instant, rule: Rule, region: Region) -> Outlook {
 }
 
 // The fewest exceptions can go to an old law that simply fills more of the range than the new one.
-fn errs_in_last_year(best: Fit, range: Years) -> Bool {
+fn errs_in_last_fitted_year(best: Fit, range: Years) -> Bool {
   claim every table: Timeline {
     if best.reproduces(table, range.span()) {
       result == not is_right(best.rule, table, new_year(range.last), new_year(range.last + 1))
@@ -145,7 +145,7 @@ pub type Reason =
   | wrong_in(Int)
   | tie_in(Int)
   | no_tz_string
-  | changed_since(Int)
+  | changed_after(Int)
   | table_ends_with(Int)
 
 spec fn is_in_year(instant: Int, year: Int) -> Bool {
@@ -158,7 +158,7 @@ pub fn Findings.reasons(self) -> List<Reason> {
       :wrong_in(year) => @first is some(first) and is_in_year(first.at, year)
       :tie_in(year) => @tied.size > 0 and is_in_year(@tied[0].differs_at, year)
       :no_tz_string => @tz is none
-      :changed_since(year) => @changed_since == year
+      :changed_after(year) => @changed_after == year
       :table_ends_with(year) => @outlook == :past_the_table(year)
     }
   }
@@ -167,14 +167,14 @@ pub fn Findings.reasons(self) -> List<Reason> {
     == (@first is none
       and @tied.is_empty()
       and @tz is not none
-      and @changed_since is none
+      and @changed_after is none
       and @outlook is not :past_the_table(_))
 
   var reasons = List<Reason>()
   if @first is some(first) { reasons.push(:wrong_in(calendar.year_of(first.at))) }
   if @tied.first() is some(soonest) { reasons.push(:tie_in(calendar.year_of(soonest.differs_at))) }
   if @tz is none { reasons.push(:no_tz_string) }
-  if @changed_since is some(year) { reasons.push(:changed_since(year)) }
+  if @changed_after is some(year) { reasons.push(:changed_after(year)) }
   if @outlook is :past_the_table(year) { reasons.push(:table_ends_with(year)) }
   reasons
 }

@@ -24,8 +24,8 @@ pub fn report(found: Findings, lists_all_ties: Bool) -> Text {
     + disagreement_line(found)
     + outlook_line(found)
     + tie_lines(found.tied, if lists_all_ties { found.tied.size } else { usual_ties_listed })
-    + (if found.is_stale { staleness_warning(range) } else { "" })
-    + if found.tipped_since is some(year) { old_years_warning(year) } else { "" }
+    + (if found.errs_in_last_fitted_year { last_fitted_year_warning(range) } else { "" })
+    + if found.better_fit_from is some(year) { old_years_warning(year) } else { "" }
   prove appears_at(text, tz_line(found.tz), opening.size)
   text
 }
@@ -119,7 +119,7 @@ fn tie_lines(tied: [Tie], most_listed: Size) -> Text {
   lines
 }
 
-fn staleness_warning(range: Years) -> Text {
+fn last_fitted_year_warning(range: Years) -> Text {
   "Warning: the rule needs an exception in {range.last}, the last year fitted.\n"
     + "  If the law has changed, use --from to leave out the years before that.\n"
 }

@@ -182,8 +182,9 @@ fn expect_findings_read_back(region: Region, today: Day) {
   }
 
   expect exceptions == found.best.exceptions and tied == found.tied and first == found.first
-  expect text.contains("Warning: the rule needs") == found.is_stale
-  expect text.count("Warning:") == Int(found.is_stale) + Int(found.tipped_since is not none)
+  expect text.contains("Warning: the rule needs") == found.errs_in_last_fitted_year
+  expect text.count("Warning:")
+    == Int(found.errs_in_last_fitted_year) + Int(found.better_fit_from is not none)
 
   current = examine(region, region.years, :law_in_force, today)
   current_text = report(current, lists_all_ties: false)
