@@ -46,7 +46,8 @@ pub table Problem    | message: Str {
 
 pub data Mistake { line_number: Int, problem: Problem }
 
-data Line { number: Int, text: Str, with_comment: Str }
+// A line of the input, without its comment.
+data Line { number: Int, text: Str }
 
 fn Line.mistake(self, problem: Problem) -> Mistake { Mistake { line_number: @number, problem } }
 
@@ -61,13 +62,29 @@ fn meaningful_lines(input: [u8]) -> (List<Line>, Line) {
       fail Mistake { line_number: number, problem: :odd_line_break }
     }
 
-    (before_comment, _) = whole_line.cut('#')
-    if not before_comment.is_blank() {
-      lines.push(Line { number, text: before_comment.trim(), with_comment: whole_line })
-    }
+    content = without_comment(whole_line)
+    if not content.is_blank() { lines.push(Line { number, text: content.trim() }) }
   }
 
-  (lines, Line { number, text: "", with_comment: "" })
+  (lines, Line { number, text: "" })
+}
+
+fn is_region_line(text: Str) -> Bool { text.starts_with("region") }
+
+// On a region line, a comment begins only at a # that stands alone, since any other may be meant
+// for the name.
+fn without_comment(text: Str) -> Str {
+  first = text.find('#') else return text
+  if not is_region_line(text) { return text[..first] }
+  for at in first..text.size {
+    if text[at] == '#' and stands_alone(text, at) { return text[..at] }
+  }
+
+  text
+}
+
+fn stands_alone(text: Str, at: Size) -> Bool {
+  (at == 0 or text[at - 1].is_space()) and (at + 1 == text.size or text[at + 1].is_space())
 }
 
 // An editor may start a new line at any of these, so a comment mustn't run on past one.
@@ -166,7 +183,7 @@ pub fn parse_regions(input: [u8]) -> List<Region> {
     years = parse_years(lines.get(at + 1) else end)
     initial = parse_initial_offset(lines.get(at + 2) else end)
     rest = lines[at + 3..]
-    rows = rest[..rest.find_where(line => line.text.starts_with("region")) else rest.size]
+    rows = rest[..rest.find_where(line => is_region_line(line.text)) else rest.size]
     regions.push(Region { name, years, timeline: parse_changes(rows, initial, years.span()) })
 
     at += 3 + rows.size
@@ -178,9 +195,7 @@ fn parse_name(line: Line) -> Text {
   // No name can add a line or a column to the table that --tz-only prints.
   claim if succeeds { not result.chars.any(char => char is '\n' | '\r' | '\t') }
 
-  // Here a comment begins only at a # that stands alone, since any other may be meant for the name.
-  all_words = line.with_comment.words().list()
-  words = all_words[..all_words.find("#") else all_words.size]
+  words = line.text.words().list()
   ["region", _, ..] = words else fail line.mistake(:expected_region)
   name = words[1..].join(" ")
   if name.has('#') { fail line.mistake(:hash_in_name) }
@@ -207,26 +222,25 @@ fn parse_initial_offset(line: Line) -> Offset {
 }
 
 // The rows may be in any order, so that announced changes can be pasted above or below past ones.
-fn parse_changes(rows: [Line], initial: Offset, span: Span) -> Timeline {
+fn parse_changes(lines: [Line], initial: Offset, span: Span) -> Timeline {
   claim if succeeds {
-    result.initial == initial and are_its_rows(result, rows, span)
+    result.initial == initial and are_its_rows(result, lines, span)
   }
 
-  var parsed = rows.map(row => (row, parse_change(row)))
-  parsed.sort_by(((_, stated)) => stated.change.at)
+  var rows = lines.map(line => parse_row(line))
+  rows.sort_by(row => row.change.at)
 
   var timeline = Timeline(initial)
-  for i, (row, Stated { change, written_in }) in parsed {
-    invariant timeline.initial == initial
-      and timeline.changes == parsed[..i].map(pair => pair.1.change)
+  for i, Row { line, change, written_in } in rows {
+    invariant timeline.initial == initial and timeline.changes == rows[..i].map(row => row.change)
 
     previous = timeline.changes.last()
     before = previous?.offset else initial
-    if not span.has(change.at) { fail row.mistake(:outside_years) }
-    if previous?.at == change.at { fail row.mistake(:repeated_instant) }
-    if before == change.offset { fail row.mistake(:same_offset) }
+    if not span.has(change.at) { fail line.mistake(:outside_years) }
+    if previous?.at == change.at { fail line.mistake(:repeated_instant) }
+    if before == change.offset { fail line.mistake(:same_offset) }
     if written_in != 0 and written_in != before and written_in != change.offset {
-      fail row.mistake(:foreign_offset)
+      fail line.mistake(:foreign_offset)
     }
 
     timeline.push(change)
@@ -235,23 +249,23 @@ fn parse_changes(rows: [Line], initial: Offset, span: Span) -> Timeline {
   timeline
 }
 
-// A change, and the offset in which its time was written.
-data Stated { change: Change, written_in: Offset }
+// A line that states a change, and the offset in which its time was written.
+data Row { line: Line, change: Change, written_in: Offset }
 
-fn parse_change(row: Line) -> Stated {
+fn parse_row(line: Line) -> Row {
   claim if succeeds {
-    row.states(result.change) and row.time_offset() == result.written_in
+    result.line == line and line.states(result.change) and line.time_offset() == result.written_in
   }
 
-  [time_text, offset_text] = row.text.words().list() else fail row.mistake(:expected_change)
+  [time_text, offset_text] = line.text.words().list() else fail line.mistake(:expected_change)
   (timestamp, minutes) = time.Timestamp.parse_zoned(time_text) catch _ {
-    fail row.mistake(:expected_change)
+    fail line.mistake(:expected_change)
   }
 
-  if has_fraction(time_text) { fail row.mistake(:fraction_of_second) }
+  if has_fraction(time_text) { fail line.mistake(:fraction_of_second) }
   (at, _) = timestamp.to_parts()
-  offset = parse_offset(offset_text) else fail row.mistake(:expected_change)
-  Stated { change: Change { at, offset }, written_in: minutes * 60 }
+  offset = parse_offset(offset_text) else fail line.mistake(:expected_change)
+  Row { line, change: Change { at, offset }, written_in: minutes * 60 }
 }
 
 // This looks at the text, since a Timestamp drops any digits after the ninth.
