@@ -1,20 +1,25 @@
 // These tests run the real main on a simulated machine.
 import time
 import server/scenarios { CommandResult, run_command, start_command, write_file }
+import ./end_to_end/tables { japan, kolkata, new_year_table, renamed_berlin }
 import ./invented { Eras, region_of_eras }
 import ./reader { next_wrong_shown, reasons_shown }
 import ./samples { real_table, table_text }
-
-const japan = "region Japan\nyears 2020 2030\noffset +09:00\n"
 
 fn with_tool(scene: fn()) {
   scenarios.run(main, autostart: false, files: [("japan", japan)], scene)
 }
 
-fn expect_report(arguments: Str, input: Str, expected: Str, today: Str = "2025-01-01") {
+fn expect_report(
+  arguments: Str,
+  input: Str,
+  expected: Str,
+  today: Str = "2025-01-01",
+  stderr: Str = "",
+) {
   with_tool(() => {
     expect run_command("--today {today} {arguments}".trim(), input: input)
-      == CommandResult { stdout: "{expected}\n" }
+      == CommandResult { stdout: "{expected}\n", stderr }
   })
 }
 
@@ -248,35 +253,22 @@ test "--current doesn't excuse a range that the table doesn't cover" with scenar
   expect_refusal(each("--current --from 2019", "--current --to 2031"), japan, 2, message)
 }
 
-test "the help describes --current and its limit" with scenarios {
+test "the help describes --current and --tz-only, with their limits" with scenarios {
   with_tool(() => {
     help = run_command("--help").stdout.words().list().join(" ")
     expect help.contains("--current of those years, fit only")
     expect help.contains("can't tell a new law from a one-off change in its last year")
     expect help.contains("any past one-off ends the current years, which can leave more ties")
+    expect help.contains("--tz-only in place of each report, print the region's name, a tab and")
+    expect help.contains("has no TZ string, it prints no table, and exits with 2")
   })
-}
-
-// Berlin's changes under another name.
-fn renamed_berlin(name: Str, first: Int, last: Int) -> Text {
-  real_table("Europe/Berlin", first, last).replace("Europe/Berlin", name)
-}
-
-// Its summer begins half an hour into the local year, which is still the old year by UTC.
-fn new_year_island(first: Int, last: Int) -> Text {
-  var text = "region New Year Island\nyears {first} {last}\noffset +02:00\n"
-  for year in first..=last {
-    text.add("{year}-06-15T00:00:00Z +01:00\n{year}-12-31T23:30:00Z +02:00\n")
-  }
-
-  text
 }
 
 test "--current gives each region its own years, and lists those to check" with scenarios {
   input = real_table("Europe/Berlin", 2016, 2027)
     + real_table("America/Mexico_City", 2010, 2027)
     + real_table("America/Santiago", 2019, 2027)
-    + new_year_island(2016, 2027)
+    + new_year_table("New Year Island", :summer_begins)
   expected = """
     Europe/Berlin, 2016 to 2027
     Earlier years left out: none
@@ -420,10 +412,7 @@ test "only --current's own leaving out of years is a reason" with scenarios {
     ("--from 2027", ""),
   )
   input = "region Moved\nyears 2020 2030\noffset +05:00\n2026-06-01T00:00:00Z +06:00\n"
-  with_tool(() => {
-    expect run_command("--tz-only --today 2027-01-07 {options}", input: input)
-      == CommandResult { stdout: "Moved\t<+06>-6\n", stderr }
-  })
+  expect_report("--tz-only {options}", input, "Moved\t<+06>-6", "2027-01-07", stderr)
 }
 
 test "a table that has ended is listed" with scenarios {
@@ -576,26 +565,16 @@ test "the list is only its first line if no region has a reason" with scenarios 
   })
 }
 
-test "the list gives a disagreement, a tie and no TZ string in order" with scenarios {
-  // The table goes on for a year with no changes.
-  island = new_year_island(2027, 2027).replace("years 2027 2027", "years 2027 2028")
+test "the list gives all five reasons in order" with scenarios {
+  island = new_year_table("New Year Island", :summer_begins, first: 2027)
+    .replace("years 2027 2027", "years 2020 2028")
   with_tool(() => {
-    outcome = run_command("--current --today 2027-01-07 --to 2027", input: island + japan)
+    outcome = run_command("--current --today 2029-01-01 --to 2027", input: island + japan)
     expect outcome.exit_code == 0
     expect outcome.stdout.ends_with(
-      "Check by hand: 1 of 2 regions\n  New Year Island: wrong in 2028, tie in 2028, no TZ string\n"
+      "Check by hand: 1 of 2 regions\n  New Year Island: wrong in 2028, tie in 2029, "
+        + "no TZ string, changed since 2026, table ends with 2028\n"
     )
-  })
-}
-
-test "the list gives all five reasons in order" with scenarios {
-  island = new_year_island(2027, 2027).replace("years 2027 2027", "years 2020 2028")
-  with_tool(() => {
-    expect run_command("--current --today 2029-01-01 --to 2027", input: island + japan).stdout
-      .ends_with(
-        "Check by hand: 1 of 2 regions\n  New Year Island: wrong in 2028, tie in 2029, "
-          + "no TZ string, changed since 2026, table ends with 2028\n"
-      )
   })
 }
 
@@ -603,15 +582,13 @@ test "a table ends with the last day of its last year, whatever years are fitted
   options = each("", " --current", " --to 2025")
   (today, stderr) =
     each(("2030-12-31", ""), ("2031-01-01", "clockfit: Japan: table ends with 2030\n"))
-  with_tool(() => {
-    expect run_command("--tz-only --today {today}{options} japan")
-      == CommandResult { stdout: "Japan\t<+09>-9\n", stderr }
-  })
+  expect_report("--tz-only{options} japan", "", "Japan\t<+09>-9", today, stderr)
 }
 
 test "one region gets no list, even if it has a reason" with scenarios {
   with_tool(() => {
-    output = run_command("--current", input: new_year_island(2016, 2027)).stdout
+    output =
+      run_command("--current", input: new_year_table("New Year Island", :summer_begins)).stdout
     expect output.contains("TZ string: none") and not output.contains("Check by hand")
   })
 }
@@ -701,18 +678,8 @@ test "the warning about old years comes after the one about the last year" with 
   expect_report("", input, expected, "2027-01-07")
 }
 
-const kolkata = "region Asia/Kolkata\nyears 2016 2027\noffset +05:30\n"
 const berlin_line = "Europe/Berlin\t<+01>-1<+02>,M3.5.0,M10.5.0/3"
-
-// Its summer ends as the local year does, so its rule has no TZ string.
-fn summer_until_new_year(name: Str) -> Text {
-  var text = "region {name}\nyears 2016 2027\noffset +01:00\n"
-  for year in 2016..=2027 {
-    text.add("{year}-06-01T01:00:00Z +02:00\n{year}-12-31T22:00:00Z +01:00\n")
-  }
-
-  text
-}
+const santiago_line = "America/Santiago\t<-04>4<-03>,M9.1.6/24,M4.1.0/0"
 
 test "--tz-only gives one region its name, a tab and its TZ string" with scenarios {
   expect_report("--tz-only", real_table("Europe/Berlin", 2016, 2027), berlin_line, "2027-01-07")
@@ -749,22 +716,14 @@ test "--tz-only fits the years of --from and --to" with scenarios {
 
 test "--tz-only says on standard error when a string will next be wrong" with scenarios {
   input = real_table("Europe/Berlin", 2016, 2027) + real_table("Africa/Cairo", 2000, 2027)
-  with_tool(() => {
-    expect run_command("--tz-only --today 2027-01-07", input: input) == CommandResult {
-      stdout: "{berlin_line}\nAfrica/Cairo\t<+02>-2\n",
-      stderr: "clockfit: Africa/Cairo: wrong in 2000, next wrong on 2027-04-29\n",
-    }
-  })
+  stderr = "clockfit: Africa/Cairo: wrong in 2000, next wrong on 2027-04-29\n"
+  expect_report("--tz-only", input, "{berlin_line}\nAfrica/Cairo\t<+02>-2", "2027-01-07", stderr)
 }
 
 test "--tz-only tells of a lone region's tie" with scenarios {
   input = real_table("America/Santiago", 2019, 2027)
-  with_tool(() => {
-    expect run_command("--current --tz-only --today 2027-01-07", input: input) == CommandResult {
-      stdout: "America/Santiago\t<-04>4<-03>,M9.1.6/24,M4.1.0/0\n",
-      stderr: "clockfit: America/Santiago: tie in 2029\n",
-    }
-  })
+  stderr = "clockfit: America/Santiago: tie in 2029\n"
+  expect_report("--current --tz-only", input, santiago_line, "2027-01-07", stderr)
 }
 
 test "--current never passes a summer time whose rows stop in this year" with scenarios {
@@ -788,52 +747,41 @@ test "--tz-only gives the date of \"Stays right\" before, during and after an ex
     ("2022-09-12", ""),
   )
   input = real_table("America/Santiago", 2019, 2027)
-  with_tool(() => {
-    expect run_command("--tz-only --today {today}", input: input).stderr
-      == "clockfit: America/Santiago: wrong in 2022, tie in 2028{ending}\n"
-  })
+  stderr = "clockfit: America/Santiago: wrong in 2022, tie in 2028{ending}\n"
+  expect_report("--tz-only", input, santiago_line, today, stderr)
 }
 
 test "--tz-only warns of a region by its whole name, however long" with scenarios {
   name = "Cairo \"é\" \\ {"x".repeat(2000)}"
   input = real_table("Africa/Cairo", 2000, 2027).replace("Africa/Cairo", name)
-  with_tool(() => {
-    expect run_command("--tz-only --today 2027-01-07", input: input).stderr
-      == "clockfit: {name}: wrong in 2000, next wrong on 2027-04-29\n"
-  })
+  stderr = "clockfit: {name}: wrong in 2000, next wrong on 2027-04-29\n"
+  expect_report("--tz-only", input, "{name}\t<+02>-2", "2027-01-07", stderr)
 }
 
 test "--tz-only prints nothing if a rule has no TZ string, and names the first" with scenarios {
-  input = kolkata + summer_until_new_year("Somewhere") + summer_until_new_year("Elsewhere")
+  input =
+    kolkata + new_year_table("Somewhere", :summer_ends) + new_year_table("Elsewhere", :summer_ends)
   message = "Somewhere: its rule has no TZ string"
   expect_refusal("--tz-only --today 2027-01-07", input, 2, message)
 }
 
 test "--tz-only refuses a rule with no TZ string wherever it comes" with scenarios {
-  input = each("", japan) + new_year_island(2016, 2027) + each("", kolkata)
+  input = each("", japan) + new_year_table("New Year Island", :summer_begins) + each("", kolkata)
   message = "New Year Island: its rule has no TZ string"
   expect_refusal(each("--tz-only", "--tz-only --current"), input, 2, message)
 }
 
 test "a mistake in a later table comes before a missing TZ string" with scenarios {
-  input = summer_until_new_year("Somewhere")
+  input = new_year_table("Somewhere", :summer_ends)
     + "\nregion Broken\nyears 2020 2027\noffset +01:00\n2024-03-31T01:00:00Z +01:00\n"
   message = "line 32: the clock already has this offset, so a change may be missing"
   expect_refusal("--tz-only --today 2027-01-07", input, 1, message)
 }
 
 test "a range that a later table doesn't cover comes before a missing TZ string" with scenarios {
-  input = summer_until_new_year("Somewhere") + kolkata.replace("2016", "2020")
+  input = new_year_table("Somewhere", :summer_ends) + kolkata.replace("2016", "2020")
   message = "Asia/Kolkata: --from and --to have to be within the table's years, 2020 to 2027"
   expect_refusal("--tz-only --from 2016 --today 2027-01-07", input, 2, message)
-}
-
-test "the help describes --tz-only" with scenarios {
-  with_tool(() => {
-    help = run_command("--help").stdout.words().list().join(" ")
-    expect help.contains("--tz-only in place of each report, print the region's name, a tab and")
-    expect help.contains("has no TZ string, it prints no table, and exits with 2")
-  })
 }
 
 // What --tz-only has to do, as a script would work it out from the printed reports.
@@ -1001,12 +949,8 @@ test "a table's very last day gives no reason to check it" with scenarios {
 
 test "--tz-only prints a string that's already wrong, and warns with today's date" with scenarios {
   input = real_table("America/Santiago", 2019, 2027)
-  with_tool(() => {
-    expect run_command("--tz-only --today 2022-09-08", input: input) == CommandResult {
-      stdout: "America/Santiago\t<-04>4<-03>,M9.1.6/24,M4.1.0/0\n",
-      stderr: "clockfit: America/Santiago: wrong in 2022, tie in 2028, next wrong on 2022-09-08\n",
-    }
-  })
+  stderr = "clockfit: America/Santiago: wrong in 2022, tie in 2028, next wrong on 2022-09-08\n"
+  expect_report("--tz-only", input, santiago_line, "2022-09-08", stderr)
 }
 
 test "a change at a fraction of a second is refused" with scenarios {
