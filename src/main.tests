@@ -1,4 +1,5 @@
-// These tests run the real main on a simulated machine.
+// These helpers run the real main on a simulated machine. The tests here cover the command line and
+// the streams, and those in end_to_end/ cover the rest, by subject.
 import time
 import server/scenarios { CommandResult, run_command, start_command, write_file }
 import ./end_to_end/tables { japan, kolkata, new_year_table, renamed_berlin }
@@ -6,11 +7,11 @@ import ./invented { Eras, region_of_eras }
 import ./reader { next_wrong_shown, reasons_shown }
 import ./samples { real_table, table_text }
 
-fn with_tool(scene: fn()) {
+pub fn with_tool(scene: fn()) {
   scenarios.run(main, autostart: false, files: [("japan", japan)], scene)
 }
 
-fn expect_report(
+pub fn expect_report(
   arguments: Str,
   input: Str,
   expected: Str,
@@ -23,100 +24,10 @@ fn expect_report(
   })
 }
 
-fn expect_refusal(arguments: Str, input: Str, exit_code: u8, message: Str) {
+pub fn expect_refusal(arguments: Str, input: Str, exit_code: u8, message: Str) {
   with_tool(() => {
     expect run_command(arguments, input: input)
       == CommandResult { exit_code, stderr: "clockfit: {message}\n" }
-  })
-}
-
-test "reports the rule, its exceptions and the first disagreement" with scenarios {
-  expected = """
-    America/New_York, 2006 to 2025
-    Rule: -05:00, with summer time at -04:00
-      from the second Sunday of March at 02:00
-      until the first Sunday of November at 02:00
-    TZ string: <-05>5<-04>,M3.2.0,M11.1.0
-    Exceptions: 2
-      use -05:00 from 2006-03-12T07:00:00Z until 2006-04-02T07:00:00Z
-      use -05:00 from 2006-10-29T06:00:00Z until 2006-11-05T06:00:00Z
-    First disagreement: 2006-03-12T07:00:00Z, when the rule gives -04:00 and the table -05:00
-    Stays right from 2025-01-01: at least 365 days, to the end of the table
-    Equally good rules: none
-    """
-  expect_report(each("", "-"), real_table("America/New_York", 2006, 2025), expected)
-}
-
-test "reports on each region in turn" with scenarios {
-  expected = """
-    Japan, 2020 to 2030
-    Rule: +09:00 all year
-    TZ string: <+09>-9
-    Exceptions: none
-    First disagreement: none through 2030, where the table ends
-    Stays right from 2025-01-01: at least 2,191 days, to the end of the table
-    Equally good rules: none
-
-    Australia/Sydney, 2010 to 2025
-    Rule: +10:00, with summer time at +11:00
-      from the first Sunday of October at 02:00
-      until the first Sunday of April at 03:00, across New Year
-    TZ string: <+10>-10<+11>,M10.1.0,M4.1.0/3
-    Exceptions: none
-    First disagreement: none through 2025, where the table ends
-    Stays right from 2025-01-01: at least 365 days, to the end of the table
-    Equally good rules: none
-    """
-  expect_report("", japan + real_table("Australia/Sydney", 2010, 2025), expected)
-}
-
-test "a narrower range is fitted alone, and later years show how long its rule lasts"
-    with scenarios {
-  expected = """
-    America/New_York, 1987 to 2004
-    Rule: -05:00, with summer time at -04:00
-      from the first Sunday of April at 02:00
-      until the last Sunday of October at 02:00
-    TZ string: <-05>5<-04>,M4.1.0,M10.5.0
-    Exceptions: none
-    First disagreement: 2007-03-11T07:00:00Z, when the rule gives -05:00 and the table -04:00
-    Stays right from 2025-01-01: 67 days, until 2025-03-09T07:00:00Z
-    Equally good rules: none
-    """
-  expect_report("--from 1987 --to 2004", real_table("America/New_York", 1970, 2025), expected)
-}
-
-test "says when equally good rules would differ in a coming year" with scenarios {
-  // The changes were on March 26 to 28 and October 29 to 31, so five patterns fit each.
-  expected = """
-    Europe/Berlin, 2021 to 2023
-    Rule: +01:00, with summer time at +02:00
-      from the last Sunday of March at 02:00
-      until the last Sunday of October at 03:00
-    TZ string: <+01>-1<+02>,M3.5.0,M10.5.0/3
-    Exceptions: none
-    First disagreement: none through 2023, where the table ends
-    Stays right from 2025-01-01: unknown, since the table ends with 2023
-    Equally good rules: 24, and the choice first matters in 2025
-      differs at 2025-03-23T01:00:00Z: +01:00, with summer time at +02:00
-        from the fourth Sunday of March at 02:00
-        until the last Sunday of October at 03:00
-      differs at 2025-03-23T01:00:00Z: +01:00, with summer time at +02:00
-        from the first Sunday on or after March 23 at 02:00
-        until the last Sunday of October at 03:00
-      differs at 2025-03-23T01:00:00Z: +01:00, with summer time at +02:00
-        from the fourth Sunday of March at 02:00
-        until the first Sunday on or after October 26 at 03:00
-      and 21 more, which --all-ties lists
-    """
-  expect_report("", real_table("Europe/Berlin", 2021, 2023), expected)
-}
-
-test "--all-ties lists every equally good rule" with scenarios {
-  with_tool(() => {
-    output = run_command("--all-ties", input: real_table("Europe/Berlin", 2024, 2024)).stdout
-    expect output.contains("Equally good rules: 63,") and output.count("differs at") == 63
-    expect not output.contains("more")
   })
 }
 
@@ -128,6 +39,11 @@ test "a range that the table doesn't cover is refused" with scenarios {
 test "a range that one table doesn't cover stops every report" with scenarios {
   message = "Short: --from and --to have to be within the table's years, 2025 to 2025"
   expect_refusal("--from 2022", japan + "region Short\nyears 2025 2025\noffset +01:00", 2, message)
+}
+
+test "--current doesn't excuse a range that the table doesn't cover" with scenarios {
+  message = "Japan: --from and --to have to be within the table's years, 2020 to 2030"
+  expect_refusal(each("--current --from 2019", "--current --to 2031"), japan, 2, message)
 }
 
 test "a backward range is refused" with scenarios {
@@ -142,64 +58,6 @@ test "looks ahead from the clock's date unless it's given one" with scenarios {
     output = run_command("", input: "region A\nyears 1900 9999\noffset +00:00").stdout
     expect output.contains("Stays right from {time.date(Clock.now())}: at least")
   })
-}
-
-test "a mistake in one table stops every report" with scenarios {
-  message = "line 4: expected a region, such as \"region Europe/Berlin\""
-  expect_refusal("", japan + "region\n", 1, message)
-}
-
-test "rows that end with a lone CR don't vanish into the comment above them" with scenarios {
-  rows = "# Announced.\r2028-03-31T15:00:00Z +10:00\r2028-09-30T14:00:00Z +09:00\r"
-  message = "line 4: this line has a line break other than LF or CR LF"
-  expect_refusal("", japan + rows, 1, message)
-}
-
-test "a row's time with a slipped sign is refused" with scenarios {
-  input = "region America/New_York\nyears 2027 2027\noffset -05:00\n"
-    + "2027-03-14T02:00:00+05:00 -04:00\n2027-11-07T02:00:00-04:00 -05:00\n"
-  message = "line 4: the time has to be in UTC, or in the offset just before or after this change"
-  expect_refusal("--today 2027-01-07", input, 1, message)
-}
-
-test "a name with a # in it is refused, and not cut short" with scenarios {
-  name = each("Site #1", "C#", "C# # A comment.")
-  input = "{japan}\nregion {name}\nyears 2027 2027\noffset +01:00\n"
-  message = "line 5: a region's name can't hold a #, and a comment's # needs a space on each side"
-  expect_refusal(each("--today 2027-01-07", "--tz-only --today 2027-01-07"), input, 1, message)
-}
-
-test "comments, and times in each offset that's allowed, are read in any order" with scenarios {
-  input = """
-    region America/New_York\t#\tNewest first, as in list #2.
-    years 2016 2027#whole years
-    offset -05:00 #winter
-    2027-11-07T06:00:00+00:00 -05:00
-    2027-03-14T03:00:00-04:00 -04:00
-    2026-11-01T02:00:00-04:00 -05:00
-    2026-03-08T07:00:00+00:00 -04:00
-    2025-11-02T01:00:00-05:00 -05:00
-    2025-03-09T02:00:00-05:00 -04:00
-    2024-11-03T06:00:00+00:00 -05:00
-    2024-03-10T03:00:00-04:00 -04:00
-    2023-11-05T02:00:00-04:00 -05:00
-    2023-03-12T07:00:00+00:00 -04:00
-    2022-11-06T01:00:00-05:00 -05:00
-    2022-03-13T02:00:00-05:00 -04:00
-    2021-11-07T06:00:00+00:00 -05:00
-    2021-03-14T03:00:00-04:00 -04:00
-    2020-11-01T02:00:00-04:00 -05:00
-    2020-03-08T07:00:00+00:00 -04:00
-    2019-11-03T01:00:00-05:00 -05:00
-    2019-03-10T02:00:00-05:00 -04:00
-    2018-11-04T06:00:00+00:00 -05:00
-    2018-03-11T03:00:00-04:00 -04:00
-    2017-11-05T02:00:00-04:00 -05:00
-    2017-03-12T07:00:00+00:00 -04:00
-    2016-11-06T01:00:00-05:00 -05:00
-    2016-03-13T02:00:00-05:00 -04:00
-    """
-  expect_report("--tz-only", input, "America/New_York\t<-05>5<-04>,M3.2.0,M11.1.0", "2027-01-07")
 }
 
 test "a missing file is refused" with scenarios {
@@ -246,11 +104,6 @@ test "--current gives the report of --from its first year, with one more line" w
     expect run_command("{options} --from {from} --current", input: input)
       == CommandResult { stdout: "{heading}\nEarlier years left out: {left_out}\n{rest}" }
   })
-}
-
-test "--current doesn't excuse a range that the table doesn't cover" with scenarios {
-  message = "Japan: --from and --to have to be within the table's years, 2020 to 2030"
-  expect_refusal(each("--current --from 2019", "--current --to 2031"), japan, 2, message)
 }
 
 test "the help describes --current and --tz-only, with their limits" with scenarios {
@@ -593,91 +446,6 @@ test "one region gets no list, even if it has a reason" with scenarios {
   })
 }
 
-test "without --current, a report warns if old years tipped it, and there's no list"
-    with scenarios {
-  input = real_table("Asia/Jerusalem", 2000, 2027) + real_table("America/Santiago", 2019, 2027)
-  expected = """
-    Asia/Jerusalem, 2000 to 2027
-    Rule: +02:00, with summer time at +03:00
-      from the first Friday on or after March 24 at 02:00
-      until the last Sunday of October at 02:00
-    TZ string: <+02>-2<+03>,M3.4.3/50,M10.5.0 (needs hours past 24, as in RFC 8536)
-    Exceptions: 22
-      use +02:00 from 2000-03-24T00:00:00Z until 2000-04-14T00:00:00Z
-      use +02:00 from 2000-10-05T22:00:00Z until 2000-10-28T23:00:00Z
-      use +02:00 from 2001-03-30T00:00:00Z until 2001-04-08T23:00:00Z
-      use +02:00 from 2001-09-23T22:00:00Z until 2001-10-27T23:00:00Z
-      use +03:00 from 2002-03-28T23:00:00Z until 2002-03-29T00:00:00Z
-      use +02:00 from 2002-10-06T22:00:00Z until 2002-10-26T23:00:00Z
-      use +03:00 from 2003-03-27T23:00:00Z until 2003-03-28T00:00:00Z
-      use +02:00 from 2003-10-02T22:00:00Z until 2003-10-25T23:00:00Z
-      use +02:00 from 2004-03-26T00:00:00Z until 2004-04-06T23:00:00Z
-      use +02:00 from 2004-09-21T22:00:00Z until 2004-10-30T23:00:00Z
-      use +02:00 from 2005-03-25T00:00:00Z until 2005-04-01T00:00:00Z
-      use +02:00 from 2005-10-08T23:00:00Z until 2005-10-29T23:00:00Z
-      use +02:00 from 2006-03-24T00:00:00Z until 2006-03-31T00:00:00Z
-      use +02:00 from 2006-09-30T23:00:00Z until 2006-10-28T23:00:00Z
-      use +02:00 from 2007-09-15T23:00:00Z until 2007-10-27T23:00:00Z
-      use +02:00 from 2008-10-04T23:00:00Z until 2008-10-25T23:00:00Z
-      use +02:00 from 2009-09-26T23:00:00Z until 2009-10-24T23:00:00Z
-      use +02:00 from 2010-09-11T23:00:00Z until 2010-10-30T23:00:00Z
-      use +02:00 from 2011-03-25T00:00:00Z until 2011-04-01T00:00:00Z
-      use +02:00 from 2011-10-01T23:00:00Z until 2011-10-29T23:00:00Z
-      use +02:00 from 2012-09-22T23:00:00Z until 2012-10-27T23:00:00Z
-      use +03:00 from 2018-03-23T00:00:00Z until 2018-03-30T00:00:00Z
-    First disagreement: 2000-03-24T00:00:00Z, when the rule gives +03:00 and the table +02:00
-    Stays right from 2027-01-07: at least 359 days, to the end of the table
-    Equally good rules: none
-    Warning: another rule needs fewer exceptions from 2013 on. --current finds it.
-
-    America/Santiago, 2019 to 2027
-    Rule: -04:00, with summer time at -03:00
-      from the first Sunday on or after September 2 at 00:00
-      until the first Sunday of April at 00:00, across New Year
-    TZ string: <-04>4<-03>,M9.1.6/24,M4.1.0/0
-    Exceptions: 1
-      use -04:00 from 2022-09-04T04:00:00Z until 2022-09-11T04:00:00Z
-    First disagreement: 2022-09-04T04:00:00Z, when the rule gives -03:00 and the table -04:00
-    Stays right from 2027-01-07: at least 359 days, to the end of the table
-    Equally good rules: 5, and the choice first matters in 2028
-      differs at 2028-09-03T04:00:00Z: -04:00, with summer time at -03:00
-        from the first Sunday on or after September 5 at 00:00
-        until the first Sunday of April at 00:00, across New Year
-      differs at 2028-09-03T04:00:00Z: -04:00, with summer time at -03:00
-        from the first Sunday on or after September 5 at 00:00
-        until the first Sunday on or after April 2 at 00:00, across New Year
-      differs at 2029-04-01T03:00:00Z: -04:00, with summer time at -03:00
-        from the first Sunday on or after September 2 at 00:00
-        until the first Sunday on or after April 2 at 00:00, across New Year
-      and 2 more, which --all-ties lists
-    """
-  expect_report("", input, expected, "2027-01-07")
-}
-
-test "the warning about old years comes after the one about the last year" with scenarios {
-  input = real_table("America/Mexico_City", 2015, 2027)
-  expected = """
-    America/Mexico_City, 2015 to 2027
-    Rule: -06:00, with summer time at -05:00
-      from the first Sunday of April at 02:00
-      until the last Sunday of October at 02:00
-    TZ string: <-06>6<-05>,M4.1.0,M10.5.0
-    Exceptions: 5
-      use -06:00 from 2023-04-02T08:00:00Z until 2023-10-29T07:00:00Z
-      use -06:00 from 2024-04-07T08:00:00Z until 2024-10-27T07:00:00Z
-      use -06:00 from 2025-04-06T08:00:00Z until 2025-10-26T07:00:00Z
-      use -06:00 from 2026-04-05T08:00:00Z until 2026-10-25T07:00:00Z
-      use -06:00 from 2027-04-04T08:00:00Z until 2027-10-31T07:00:00Z
-    First disagreement: 2023-04-02T08:00:00Z, when the rule gives -05:00 and the table -06:00
-    Stays right from 2027-01-07: 87 days, until 2027-04-04T08:00:00Z
-    Equally good rules: none
-    Warning: the rule needs an exception in 2027, the last year fitted.
-      If the law has changed, use --from to leave out the years before that.
-    Warning: another rule needs fewer exceptions from 2023 on. --current finds it.
-    """
-  expect_report("", input, expected, "2027-01-07")
-}
-
 const berlin_line = "Europe/Berlin\t<+01>-1<+02>,M3.5.0,M10.5.0/3"
 const santiago_line = "America/Santiago\t<-04>4<-03>,M9.1.6/24,M4.1.0/0"
 
@@ -848,79 +616,6 @@ test "an equally good rule doesn't stand in for one with no TZ string" with scen
   expect_refusal("--tz-only --all-ties", input, 2, "Late: its rule has no TZ string")
 }
 
-test "--all-ties gives each equally good rule in full, with the soonest first" with scenarios {
-  expected = """
-    America/Santiago, 2019 to 2027
-    Rule: -04:00, with summer time at -03:00
-      from the first Sunday on or after September 2 at 00:00
-      until the first Sunday of April at 00:00, across New Year
-    TZ string: <-04>4<-03>,M9.1.6/24,M4.1.0/0
-    Exceptions: 1
-      use -04:00 from 2022-09-04T04:00:00Z until 2022-09-11T04:00:00Z
-    First disagreement: 2022-09-04T04:00:00Z, when the rule gives -03:00 and the table -04:00
-    Stays right from 2027-01-07: at least 359 days, to the end of the table
-    Equally good rules: 5, and the choice first matters in 2028
-      differs at 2028-09-03T04:00:00Z: -04:00, with summer time at -03:00
-        from the first Sunday on or after September 5 at 00:00
-        until the first Sunday of April at 00:00, across New Year
-      differs at 2028-09-03T04:00:00Z: -04:00, with summer time at -03:00
-        from the first Sunday on or after September 5 at 00:00
-        until the first Sunday on or after April 2 at 00:00, across New Year
-      differs at 2029-04-01T03:00:00Z: -04:00, with summer time at -03:00
-        from the first Sunday on or after September 2 at 00:00
-        until the first Sunday on or after April 2 at 00:00, across New Year
-      differs at 2029-04-01T03:00:00Z: -04:00, with summer time at -03:00
-        from the first Sunday on or after September 3 at 00:00
-        until the first Sunday on or after April 2 at 00:00, across New Year
-      differs at 2029-09-02T04:00:00Z: -04:00, with summer time at -03:00
-        from the first Sunday on or after September 3 at 00:00
-        until the first Sunday of April at 00:00, across New Year
-    """
-  expect_report("--all-ties", real_table("America/Santiago", 2019, 2027), expected, "2027-01-07")
-}
-
-test "reads a file from Windows, with fixed dates and an offset that has seconds" with scenarios {
-  tables = real_table("Asia/Baghdad", 1992, 2007) + real_table("Africa/Monrovia", 1970, 1973)
-  expected = """
-    Asia/Baghdad, 1992 to 2007
-    Rule: +03:00, with summer time at +04:00
-      from April 1 at 03:00
-      until October 1 at 04:00
-    TZ string: <+03>-3<+04>,J91/3,J274/4
-    Exceptions: none
-    First disagreement: none through 2007, where the table ends
-    Stays right from 2027-01-07: unknown, since the table ends with 2007
-    Equally good rules: none
-
-    Africa/Monrovia, 1970 to 1973
-    Rule: +00:00 all year
-    TZ string: <+00>0
-    Exceptions: 1
-      use -00:44:30 from 1970-01-01T00:00:00Z until 1972-01-07T00:44:30Z
-    First disagreement: 1970-01-01T00:00:00Z, when the rule gives +00:00 and the table -00:44:30
-    Stays right from 2027-01-07: unknown, since the table ends with 1973
-    Equally good rules: 1, and the choice first matters in 2027
-      differs at 2027-01-07T00:00:00Z: -00:44:30 all year
-    """
-  expect_report("-", "\u{feff}" + tables.replace("\n", "\r\n"), expected, "2027-01-07")
-}
-
-test "a change at a leap second is reported at the next midnight" with scenarios {
-  input = "region Leap\nyears 2015 2017\noffset +01:00\n2015-06-30T23:59:60Z +02:00\n"
-  expected = """
-    Leap, 2015 to 2017
-    Rule: +02:00 all year
-    TZ string: <+02>-2
-    Exceptions: 1
-      use +01:00 from 2015-01-01T00:00:00Z until 2015-07-01T00:00:00Z
-    First disagreement: 2015-01-01T00:00:00Z, when the rule gives +02:00 and the table +01:00
-    Stays right from 2015-06-30: no, the rule alone is already wrong
-    Equally good rules: 1, and the choice first matters in 2018
-      differs at 2018-01-01T00:00:00Z: +01:00 all year
-    """
-  expect_report("", input, expected, "2015-06-30")
-}
-
 test "a table's very last day gives no reason to check it" with scenarios {
   input = real_table("Asia/Tokyo", 2020, 2027) + real_table("Asia/Tehran", 2021, 2027)
   expected = """
@@ -951,22 +646,4 @@ test "--tz-only prints a string that's already wrong, and warns with today's dat
   input = real_table("America/Santiago", 2019, 2027)
   stderr = "clockfit: America/Santiago: wrong in 2022, tie in 2028, next wrong on 2022-09-08\n"
   expect_report("--tz-only", input, santiago_line, "2022-09-08", stderr)
-}
-
-test "a change at a fraction of a second is refused" with scenarios {
-  input = "region Europe/Berlin\nyears 2027 2027\noffset +01:00\n2027-03-28T01:00:00.5Z +02:00\n"
-  expect_refusal("--today 2027-01-07", input, 1, "line 4: a change has to be on a whole second")
-}
-
-test "names that differ only in their spacing are a repeated region" with scenarios {
-  input = "region New Town\nyears 2027 2027\noffset +01:00\n"
-    + "region New \t Town # Again.\nyears 2027 2027\noffset +02:00\n"
-  expect_refusal("--today 2027-01-07", input, 1, "line 4: this region already has a table")
-}
-
-test "a lone CR can't hide the last row in a comment" with scenarios {
-  input = "region Europe/Berlin\nyears 2027 2027\noffset +01:00\n"
-    + "# Announced.\r2027-03-28T01:00:00Z +02:00\n"
-  message = "line 4: this line has a line break other than LF or CR LF"
-  expect_refusal("--today 2027-01-07", input, 1, message)
 }
