@@ -1,17 +1,13 @@
 import ./invented { Clause, Eras, History, LawfulYears, invented_region, region_of_eras }
 import ./model { plain_first_current_year, plain_rule }
-import ./region { Region, parse_regions }
-import ./samples { real_region }
+import ./region { Region }
+import ./samples { made_up, real_region }
 
 fn first_current_year(region: Region, today: Str) -> Int {
   date = time.Date.parse(today) else panic("that's a date")
   years = current_years(region.timeline, region.years, date.day_number())
   expect years.last == region.years.last
   years.first
-}
-
-fn made_up(years: Str, offset: Str, rows: [Str]) -> Region {
-  parse_regions("region A\nyears {years}\noffset {offset}\n{rows.join("\n")}")[0]
 }
 
 test "the current years begin when the law last changed" {

@@ -1,7 +1,7 @@
 import zone
 import ./model { every_pattern }
 import ./rule { Offsets }
-import ./samples { real_region }
+import ./samples { real_region, seasonal_rule }
 import ./search { fit }
 import ./timeline { Span }
 
@@ -29,9 +29,8 @@ test "a change at New Year has no TZ string" {
     Switch { pattern: :on_or_after(:sunday, MonthDay { month: 12, day: 26 }), time: 43_200 },
   )
   in_june = Switch { pattern: :last(:sunday, 6), time: 0 }
-  seasons = Seasons.of(Offsets { winter: 3600, summer: 7200 }, on_edge, in_june)
-    else panic("the switches take turns")
-  expect tz_string(:seasonal(seasons)) is none
+  rule = seasonal_rule(Offsets { winter: 3600, summer: 7200 }, on_edge, in_june)
+  expect tz_string(rule) is none
 }
 
 fn expect_same_changes(rule: Rule, tz: TzString) {
@@ -59,14 +58,11 @@ test "every pattern that stays in its year has a TZ string that gives its change
   for pattern in every_pattern {
     is_early = pattern.day_in(2001) < calendar.first_of_month(2001, 7)
     ends = Switch { pattern: :last(:sunday, if is_early { 9 } else { 3 }), time: 0 }
-    seasons = Seasons.of(
-      Offsets { winter: 0, summer: 3600 },
-      Switch { pattern, time: 43_200 },
-      ends,
-    ) else panic("the switches take turns")
-    tz = tz_string(:seasonal(seasons))
+    begins = Switch { pattern, time: 43_200 }
+    rule = seasonal_rule(Offsets { winter: 0, summer: 3600 }, begins, ends)
+    tz = tz_string(rule)
     expect (tz is none) == (pattern is :on_or_after(_, date) and date.month == 12 and date.day > 25)
-    if tz is some(found) { expect_same_changes(:seasonal(seasons), found) }
+    if tz is some(found) { expect_same_changes(rule, found) }
   }
 }
 
@@ -82,9 +78,8 @@ test "a switch's time needs the extension from 25:00 on" {
   late = Switch { pattern: :on_or_after(:friday, MonthDay { month: 3, day: 23 }), time }
   usual = Switch { pattern: :last(:sunday, 10), time: 7200 }
   (begins, ends) = each((late, usual), (usual, late))
-  seasons = Seasons.of(Offsets { winter: 0, summer: 3600 }, begins, ends)
-    else panic("the switches take turns")
-  expect tz_string(:seasonal(seasons))?.needs_extension == needs_extension
+  rule = seasonal_rule(Offsets { winter: 0, summer: 3600 }, begins, ends)
+  expect tz_string(rule)?.needs_extension == needs_extension
 }
 
 test "a switch that's in another year by any one of the three clocks has no TZ string" {
@@ -99,7 +94,6 @@ test "a switch that's in another year by any one of the three clocks has no TZ s
   edge = Switch { pattern: :fixed(MonthDay { month, day }), time: time + step * Int(is_outside) }
   in_june = Switch { pattern: :last(:sunday, 6), time: 0 }
   (begins, ends) = if is_begin { (edge, in_june) } else { (in_june, edge) }
-  seasons =
-    Seasons.of(Offsets { winter, summer }, begins, ends) else panic("the switches take turns")
-  expect (tz_string(:seasonal(seasons)) is none) == is_outside
+  rule = seasonal_rule(Offsets { winter, summer }, begins, ends)
+  expect (tz_string(rule) is none) == is_outside
 }

@@ -6,9 +6,9 @@ import ./invented { Eras, region_of_eras }
 import ./model { every_pattern }
 import ./pattern { Switch }
 import ./reader { read_instant, read_offset, read_pattern, read_rule, reasons_shown }
-import ./region { Region, parse_regions }
+import ./region { Region }
 import ./rule { Offsets, Seasons }
-import ./samples { real_region }
+import ./samples { made_up, real_region }
 import ./timeline { Change, Disagreement, Span, Timeline }
 
 fn whole_report(region: Region, today: Day) -> Text {
@@ -58,10 +58,11 @@ test "warns of an exception that runs into the last year, even by a second" {
     ("2025-01-01T00:00:01Z", true),
     ("2025-06-01T00:00:00Z", true),
   )
-  region = parse_regions(
-    "region A\nyears 2020 2025\noffset +01:00\n2021-06-01T00:00:00Z +02:00\n"
-      + "2022-06-01T00:00:00Z +03:00\n{until} +01:00"
-  )[0]
+  region = made_up("2020 2025", "+01:00", [
+    "2021-06-01T00:00:00Z +02:00",
+    "2022-06-01T00:00:00Z +03:00",
+    "{until} +01:00",
+  ])
   text = whole_report(region, today: 0)
   expect text.contains("Rule: +01:00 all year") and text.contains("until {until}")
   expect text.contains("Warning: the rule needs an exception in 2025") == warns
@@ -70,10 +71,11 @@ test "warns of an exception that runs into the last year, even by a second" {
 test "warns of an old law's exception that lies partly in the current years" {
   // The table is at +01:00 twice, so that needs fewer exceptions in all than today's +02:00.
   (change, first) = each(("2024-12-31T23:59:59Z", 2025), ("2025-01-01T00:00:01Z", 2026))
-  region = parse_regions(
-    "region A\nyears 2000 2027\noffset +01:00\n2001-02-01T00:00:00Z +03:00\n"
-      + "2002-06-01T00:00:00Z +01:00\n{change} +02:00"
-  )[0]
+  region = made_up("2000 2027", "+01:00", [
+    "2001-02-01T00:00:00Z +03:00",
+    "2002-06-01T00:00:00Z +01:00",
+    "{change} +02:00",
+  ])
   text = whole_report(region, today: 21_000)
   expect text.contains("Rule: +01:00 all year") and text.contains("use +02:00 from {change}")
   expect text.ends_with(
@@ -114,13 +116,12 @@ test "says when a TZ string needs more than POSIX" {
 
 test "fits changes at New Year, in the first and the last years that a table can have" {
   first = each(0, 9998)
-  var input = "region Edge\nyears {first} {first + 1}\noffset -02:00\n"
-  for year in first..=first + 1 {
-    input.add("{year.zero_pad(4)}-01-01T00:00:00-02:00 -03:00\n")
-    input.add("{year.zero_pad(4)}-12-31T20:59:59-03:00 -02:00\n")
-  }
-
-  region = parse_regions(input)[0]
+  region = made_up("{first} {first + 1}", "-02:00", [
+    "{first.zero_pad(4)}-01-01T00:00:00-02:00 -03:00",
+    "{first.zero_pad(4)}-12-31T20:59:59-03:00 -02:00",
+    "{(first + 1).zero_pad(4)}-01-01T00:00:00-02:00 -03:00",
+    "{(first + 1).zero_pad(4)}-12-31T20:59:59-03:00 -02:00",
+  ])
   text = whole_report(region, today: 0)
   expect text.contains("from December 31 at 20:59:59\n  until January 1 at 00:00, across New Year")
   expect text.contains("TZ string: none,") and text.contains("Exceptions: none")

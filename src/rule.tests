@@ -1,5 +1,6 @@
 import time
 import ./pattern { MonthDay }
+import ./samples { seasonal_rule }
 import ./timeline as timelines
 
 const central_europe = Offsets { winter: 3600, summer: 7200 }
@@ -17,9 +18,9 @@ fn whole_year(year: Int) -> Span {
 }
 
 fn summers_of_2024(begins: Switch, ends: Switch) -> List<Text> {
-  seasons = Seasons.of(central_europe, begins, ends) else panic("the switches take turns")
+  rule = seasonal_rule(central_europe, begins, ends)
   span = whole_year(2024)
-  timelines.exceptions(Timeline(3600), seasons.timeline(span), span).map(summer => {
+  timelines.exceptions(Timeline(3600), rule.timeline(span), span).map(summer => {
     "{calendar.instant_text(summer.span.from)} {calendar.instant_text(summer.span.until)}"
   })
 }
@@ -67,12 +68,9 @@ test "switches that are accepted take turns for a whole cycle of the calendar" (
 }
 
 test "a constant rule is the most usual, and a rule's two switches count equally" {
-  plain = Seasons.of(central_europe, last_sunday(3, 2), last_sunday(10, 3))
-  odd_start = Seasons.of(central_europe, on_date(3, 1, 0), last_sunday(10, 3))
-  odd_end = Seasons.of(central_europe, last_sunday(3, 2), on_date(10, 1, 0))
-  ranks = [plain, odd_start, odd_end].map(seasons => {
-    Rule.seasonal(seasons else panic("the switches take turns")).oddness()
-  })
-
+  plain = seasonal_rule(central_europe, last_sunday(3, 2), last_sunday(10, 3))
+  odd_start = seasonal_rule(central_europe, on_date(3, 1, 0), last_sunday(10, 3))
+  odd_end = seasonal_rule(central_europe, last_sunday(3, 2), on_date(10, 1, 0))
+  ranks = [plain, odd_start, odd_end].map(rule => rule.oddness())
   expect Rule.constant(0).oddness() < ranks[0] < ranks[1] and ranks[1] == ranks[2]
 }

@@ -1,8 +1,10 @@
-// Real clock changes for tests, from the tz database.
+// Regions and rules for tests, from the tz database or written by hand.
 import tzdata
 import ./calendar
 import ./offset { offset_text }
-import ./region { Region, Years }
+import ./pattern { Switch }
+import ./region { Region, Years, parse_regions }
+import ./rule { Offsets, Rule, Seasons }
 import ./timeline { Change, Timeline }
 
 pub fn real_region(name: Str, first: Int, last: Int) -> Region {
@@ -35,4 +37,12 @@ pub fn table_text(region: Region) -> Text {
   }
 
   text
+}
+
+pub fn made_up(years: Str, offset: Str, rows: [Str]) -> Region {
+  parse_regions("region A\nyears {years}\noffset {offset}\n{rows.join("\n")}")[0]
+}
+
+pub fn seasonal_rule(offsets: Offsets, begins: Switch, ends: Switch) -> Rule {
+  :seasonal(Seasons.of(offsets, begins, ends) else panic("the switches take turns"))
 }

@@ -1,13 +1,12 @@
 import ./calendar
 import ./invented { Clause, Eras, History, LawfulYears, invented_region, region_of, region_of_eras }
 import ./model { plain_fit, plain_rule }
-import ./region { Region, Years, parse_regions }
-import ./samples { real_region }
+import ./region { Region, Years }
+import ./samples { made_up, real_region }
 
-fn fit_real(name: Str, first: Int, last: Int) -> Fit {
-  region = real_region(name, first, last)
-  fit(region.timeline, region.years.span())
-}
+fn fit_whole(region: Region) -> Fit { fit(region.timeline, region.years.span()) }
+
+fn fit_real(name: Str, first: Int, last: Int) -> Fit { fit_whole(real_region(name, first, last)) }
 
 fn Fit.summary(self) -> Text {
   rule = match @rule {
@@ -57,27 +56,24 @@ test "of two rules that fit equally well, the more usual one wins" {
     == "the last Sunday of March at 02:00 to the last Sunday of October at 03:00; 0 exceptions, 63 rivals"
 }
 
-fn fit_table(years: Str, offset: Str, rows: [Str]) -> Fit {
-  region = parse_regions("region A\nyears {years}\noffset {offset}\n{rows.join("\n")}")[0]
-  fit(region.timeline, region.years.span())
-}
-
 test "of two rules that were last wrong together, the one that's wrong for less time wins" {
   // +01:00 and +02:00 each need four exceptions, and each has a long stretch in one of the cases.
   (month, winner, rival) = each(("06", 7200, 3600), ("10", 3600, 7200))
-  found = fit_table("2024 2024", "+01:00", [
+  found = fit_whole(made_up("2024 2024", "+01:00", [
     "2024-02-01T00:00:00Z +02:00",
     "2024-03-01T00:00:00Z +03:00",
     "2024-04-01T00:00:00Z +01:00",
     "2024-{month}-01T00:00:00Z +02:00",
     "2024-12-01T00:00:00Z +04:00",
-  ])
+  ]))
   expect found.rule == :constant(winner) and found.rivals == [Rule.constant(rival)]
 }
 
 test "a numbered weekday is more usual than a date, and a date than a weekday after a date" {
-  found =
-    fit_table("2024 2024", "+00:00", ["2024-04-10T00:00:00Z +01:00", "2024-10-27T01:00:00Z +00:00"])
+  found = fit_whole(made_up("2024 2024", "+00:00", [
+    "2024-04-10T00:00:00Z +01:00",
+    "2024-10-27T01:00:00Z +00:00",
+  ]))
   starts = ([found.rule] + found.rivals).filter_map(rule => {
     :seasonal(seasons) = rule else return none
     if seasons.ends.pattern is :last(_, _) { seasons.begins.pattern.words() } else { none }
@@ -110,15 +106,15 @@ test "years outside the range don't affect the choice, or the order of its rival
 
 test "a change at the range's very first second suggests a switch, like one just after it" {
   second = each(0, 1)
-  found = fit_table("2024 2024", "+01:00", [
+  found = fit_whole(made_up("2024 2024", "+01:00", [
     "2024-01-01T00:00:0{second}Z +02:00",
     "2024-06-01T00:00:00Z +01:00",
-  ])
+  ]))
   expect found.exceptions.is_empty()
 }
 
 fn expect_same_as_model(region: Region) {
-  found = fit(region.timeline, region.years.span())
+  found = fit_whole(region)
   expected = plain_fit(region)
   expect found.exceptions.size == expected.exception_count
   expect found.rivals.size + 1 == expected.rules.size

@@ -1,11 +1,10 @@
 import ./pattern { MonthDay, Pattern, Switch }
-import ./rule { Offsets, Seasons }
+import ./rule { Offsets }
+import ./samples { seasonal_rule }
 
 fn summer_until(end: Pattern) -> Rule {
   begins = Switch { pattern: :last(:sunday, 10), time: 0 }
-  seasons =
-    Seasons.of(Offsets { winter: 0, summer: 3600 }, begins, Switch { pattern: end, time: 3600 })
-  :seasonal(seasons else panic("the switches take turns"))
+  seasonal_rule(Offsets { winter: 0, summer: 3600 }, begins, Switch { pattern: end, time: 3600 })
 }
 
 fn differences(best: Pattern, rivals: [Pattern], year: Int) -> List<Text> {
