@@ -5,11 +5,11 @@ import ./findings { examine }
 import ./invented { Eras, region_of_eras }
 import ./model { every_pattern }
 import ./pattern { Switch }
-import ./reader { read_instant, read_offset, read_pattern, read_rule, reasons_shown }
+import ./reader { line_about, read_pattern, read_rule }
 import ./region { Region }
 import ./rule { Offsets, Seasons }
 import ./samples { made_up, real_region }
-import ./timeline { Change, Disagreement, Span, Timeline }
+import ./timeline { Change, Timeline }
 
 fn whole_report(region: Region, today: Day) -> Text {
   report(examine(region, region.years, :all_years, today), lists_all_ties: false)
@@ -19,10 +19,6 @@ fn report_on(name: Str, first: Int, last: Int, today: Str) -> Text {
   region = real_region(name, first, last)
   date = time.Date.parse(today) else panic("that's a date")
   whole_report(region, date.day_number())
-}
-
-fn line_about(label: Str, text: Str) -> Text? {
-  text.lines().first_where(line => line.starts_with(label)).map(line => "{line}")
 }
 
 // Chile's summer of 2022 began a week late, and the years around it kept to one rule.
@@ -146,43 +142,10 @@ test "a rule's words read back" (offsets: Offsets, begins: Switch, ends: Switch)
 fn expect_findings_read_back(region: Region, today: Day) {
   found = examine(region, region.years, :all_years, today)
   text = report(found, lists_all_ties: true)
-  lines = text.lines()
-  expect read_rule(lines[1].trim_prefix("Rule: "), lines[2..]) == found.best.rule
-
-  var exceptions = List<Period>(), tied = List<Tie>(), first: Disagreement? = none
-  for i, line in lines {
-    match line.words().list() {
-      ["use", offset, "from", from, "until", until] => exceptions.push(Period {
-        span: Span { from: read_instant(from), until: read_instant(until) },
-        offset: read_offset(offset),
-      })
-      ["differs", "at", at, ..] => tied.push(Tie {
-        rival: read_rule(line.trim_prefix("  differs at {at} "), lines[i + 1..]),
-        differs_at: read_instant(at.trim_suffix(":")),
-      })
-      [
-        "First",
-        _,
-        at,
-        "when",
-        "the",
-        "rule",
-        "gives",
-        predicted,
-        "and",
-        "the",
-        "table",
-        actual,
-      ] => first = Disagreement {
-        at: read_instant(at.trim_suffix(",")),
-        predicted: read_offset(predicted),
-        actual: read_offset(actual),
-      }
-      else => {}
-    }
-  }
-
-  expect exceptions == found.best.exceptions and tied == found.tied and first == found.first
+  expect reader.rule_shown(text) == found.best.rule
+  expect reader.exceptions_shown(text) == found.best.exceptions
+  expect reader.disagreement_shown(text) == found.first
+  expect reader.ties_shown(text) == found.tied
   expect text.contains("Warning: the rule needs") == found.errs_in_last_fitted_year
   expect text.count("Warning:")
     == Int(found.errs_in_last_fitted_year) + Int(found.better_fit_from is not none)
@@ -190,26 +153,10 @@ fn expect_findings_read_back(region: Region, today: Day) {
   current = examine(region, region.years, :law_in_force, today)
   current_text = report(current, lists_all_ties: false)
   expect not current_text.contains("Warning: another rule")
-  expect line_about("Warning: another rule", text) == warning_due(text, current_text)
-  reasons = reasons_shown(current_text)
+  expect line_about("Warning: another rule", text) == reader.warning_due(text, current_text)
+  reasons = reader.reasons_shown(current_text)
   expect checklist([current]).lines()[1..]
     == if reasons.is_empty() { [] } else { ["  {region.name}: {reasons.join(", ")}"] }
-}
-
-// When each of a report's exceptions ends.
-fn exception_ends(text: Str) -> List<Int> {
-  text.lines().filter_map(line => {
-    ["use", _, "from", _, "until", until] = line.words().list() else return none
-    read_instant(until)
-  })
-}
-
-// The warning that a reader would expect, who has the reports without and with --current.
-fn warning_due(whole: Str, current: Str) -> Text? {
-  [.., first, "to", _] = current.lines()[0].words().list() else panic("that's a heading")
-  start = read_instant("{first.pad_start(4, '0')}-01-01T00:00:00Z")
-  if exception_ends(whole).count(end => end > start) <= exception_ends(current).size { return none }
-  "Warning: another rule needs fewer exceptions from {first} on. --current finds it."
 }
 
 test "the report on a table with several laws reads back" (eras: Eras, years_on: u8) {

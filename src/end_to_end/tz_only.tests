@@ -2,7 +2,7 @@
 import server/scenarios { CommandResult, run_command, write_file }
 import ../invented { Eras, region_of_eras }
 import ../main { expect_refusal, expect_report, with_tool }
-import ../reader { next_wrong_shown, reasons_shown }
+import ../reader
 import ../region { Region }
 import ../samples { real_table, table_text }
 import ./tables { japan, kolkata, new_year_table, renamed_berlin }
@@ -120,22 +120,20 @@ test "a range that a later table doesn't cover comes before a missing TZ string"
   expect_refusal("--tz-only --from 2016 --today 2027-01-07", input, 2, message)
 }
 
-// What --tz-only has to do, as a script would work it out from the printed reports.
-fn scraped(reports: CommandResult) -> CommandResult {
+// What --tz-only has to do, as a reader would work it out from the printed reports.
+fn outcome_due(reports: CommandResult) -> CommandResult {
   if reports.exit_code != 0 { return reports }
   var stdout = "", stderr = ""
-  for text in reports.stdout.split_text("\n\n") {
-    if text.starts_with("Check by hand:") { continue }
-    (name, _) = text.lines()[0].cut_last(',')
-    (_, some(rest)) = text.cut_text("\nTZ string: ") else panic("a report has that line")
-    tz = rest.words().list()[0]
-    if tz == "none," {
-      return CommandResult { exit_code: 2, stderr: "clockfit: {name}: its rule has no TZ string\n" }
+  for text in reader.reports_in(reports.stdout) {
+    name = reader.heading_shown(text).name
+    tz = reader.tz_string_shown(text) else return CommandResult {
+      exit_code: 2,
+      stderr: "clockfit: {name}: its rule has no TZ string\n",
     }
 
     stdout.add("{name}\t{tz}\n")
-    var concerns = reasons_shown(text)
-    if next_wrong_shown(text) is some(date) { concerns.push("next wrong on {date}") }
+    var concerns = reader.reasons_shown(text)
+    if reader.next_wrong_shown(text) is some(date) { concerns.push("next wrong on {date}") }
     if not concerns.is_empty() { stderr.add("clockfit: {name}: {concerns.join(", ")}\n") }
   }
 
@@ -145,7 +143,7 @@ fn scraped(reports: CommandResult) -> CommandResult {
 fn expect_table_matches_reports(options: Str, input: Str) {
   with_tool(() => {
     expect run_command("--tz-only {options}", input: input)
-      == scraped(run_command(options, input: input))
+      == outcome_due(run_command(options, input: input))
   })
 }
 
