@@ -2,34 +2,12 @@
 """Fits every zone on this system from 1800 to 2100 in one run, with and without --current. Each
 run has to take under a second, and the list and --tz-only have to agree with the reports."""
 import concurrent.futures
-import datetime
 import os
 import re
 import resource
-import shutil
 import subprocess
-import sys
-import zoneinfo
 
-START, END = (datetime.datetime(year, 1, 1, tzinfo=datetime.timezone.utc) for year in (1800, 2101))
-
-
-def offset_text(offset):
-    size = abs(offset)
-    return f"{'-' if offset < 0 else '+'}{size // 3600:02}:{size // 60 % 60:02}:{size % 60:02}"
-
-
-def table_of(zone):
-    offset = int(START.astimezone(zoneinfo.ZoneInfo(zone)).utcoffset().total_seconds())
-    table = f"region {zone}\nyears {START.year} {END.year - 1}\noffset {offset_text(offset)}\n"
-    dump = subprocess.check_output(["zdump", "-V", "-c", f"{START.year},{END.year}", zone], text=True)
-    for date, new_offset in re.findall(r"  (\w{3} .*) UT = .* gmtoff=(-?\d+)", dump):
-        if int(new_offset) != offset:
-            offset = int(new_offset)
-            at = datetime.datetime.strptime(date, "%a %b %d %H:%M:%S %Y")
-            table += f"{at.isoformat()}Z {offset_text(offset)}\n"
-
-    return table
+from system_zones import table_of, zones_or_skip
 
 
 # Processor time, unlike the clock's, doesn't count what else the machine is doing.
@@ -78,14 +56,9 @@ def warnings_from(reports):
     return lines
 
 
-zones = sorted(zoneinfo.available_timezones())
-if not zones or not shutil.which("zdump"):
-    with open(os.environ["SKIP_FILE"], "w") as reason:
-        reason.write("this needs zdump and the system's time zones")
-    sys.exit()
-
+zones = zones_or_skip()
 with concurrent.futures.ThreadPoolExecutor(4) as pool:
-    tables = "".join(pool.map(table_of, zones))
+    tables = "".join(pool.map(lambda zone: table_of(zone, 1800, 2100)[0], zones))
 
 assert tables.count("Z ") > 10_000, "too few changes were found to trust this test"
 for options in ([], ["--to", "2027"]):
