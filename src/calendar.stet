@@ -15,6 +15,10 @@ const days_per_cycle = 146_097
 const base_year = 2000
 const base_day = 10_957  // The first day of base_year.
 
+// These 28 years have every calendar that two years in a row can have, as `has_a_like_year` proves.
+pub const first_sample_year = 2001
+pub const last_sample_year = 2028
+
 pub data Date { year: Int, month: time.Month, day: time.Day }
 
 pub table Weekday | title: Str {

@@ -6,7 +6,9 @@ pub type Offset = Int where -86_400 < it < 86_400  // In seconds.
 
 // The meaning of an offset's text, which is a sign and a time of day with no fraction.
 pub spec fn parsed_offset(text: [u8]) -> Int? {
-  if text.size == 0 or text.size > 1 << 48 or text.has('.') { return none }
+  // A proof's text can be longer than any real one, but std's parser only takes a real one.
+  if text.size > Size.max_items() { return none }
+  if text.size == 0 or text.has('.') { return none }
   clock = try time.TimeOfDay.parse(text[1..])
   seconds = (clock.hour * 60 + clock.minute) * 60 + clock.second
   if text[0] == '+' { seconds } else if text[0] == '-' { -seconds } else { none }

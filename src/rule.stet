@@ -1,14 +1,10 @@
 // A whole yearly clock rule, and the timeline that it predicts.
-import ./calendar
+import ./calendar { first_sample_year, last_sample_year }
 import ./offset { Offset }
 import ./pattern { Switch }
 import ./timeline { Change, Score, Span, Timeline, score }
 
 part proofs/rule
-
-// These 28 years have every calendar that two years in a row can have.
-const first_sample_year = 2001
-const last_sample_year = 2028
 
 pub type Rule = constant(Offset) | seasonal(Seasons)
 
@@ -79,7 +75,9 @@ pub fn Seasons.of(offsets: Offsets, begins: Switch, ends: Switch) -> Seasons? {
     if seasons.is_made_of(offsets, begins, ends) { result == seasons }
   }
 
-  spans_new_year = ends.instant_in(2001, offsets.summer) < begins.instant_in(2001, offsets.winter)
+  // Any one year gives the order, and the loop checks that the others keep to it.
+  spans_new_year = ends.instant_in(first_sample_year, offsets.summer)
+    < begins.instant_in(first_sample_year, offsets.winter)
   for year in first_sample_year..last_sample_year + 1 {
     invariant every earlier in first_sample_year..year {
       take_turns(offsets, begins, ends, spans_new_year, earlier)
@@ -163,6 +161,8 @@ pub fn Rule.timeline(self, span: Span) -> Timeline {
   }
 }
 
+// Ranks a rule for the last tie-break, from 0 for the most usual. Summer time adds 1, so that a
+// constant offset comes before even a rule whose two patterns both rank 0.
 pub fn Rule.oddness(self) -> Int {
   match self {
     :constant(_) => 0

@@ -35,7 +35,9 @@ spec fn offset_after(initial: Offset, changes: [Change], instant: Int) -> Int {
 
 pub spec fn Timeline.shows(self, instant: Int) -> Int { offset_after(@initial, @changes, instant) }
 
-// No change is hidden by another, or takes effect a second early or late.
+// No change is hidden by another, or takes effect a second early or late. Nothing calls this, but
+// it has to stay: it links the claims on a table's rows to those on the offset that the table
+// `shows`.
 pub proof fn shows_every_change(timeline: Timeline, index: Size) {
   require index < timeline.changes.size
 

@@ -37,7 +37,7 @@ pub spec fn are_alike(year: Int, other: Int) -> Bool {
 }
 
 pub proof fn has_a_like_year(year: Int) {
-  claim any other in 2001..=2028 { are_alike(year, other) }
+  claim any other in first_sample_year..=last_sample_year { are_alike(year, other) }
 
   prove leap_days_in(year) + leap_days_in(year + 1) <= 1
 
@@ -46,7 +46,7 @@ pub proof fn has_a_like_year(year: Int) {
 }
 
 spec fn like_year(weekday: Int, leap: Int, next_leap: Int) -> Int {
-  claim 2001 <= result <= 2028
+  claim first_sample_year <= result <= last_sample_year
   claim if 0 <= weekday < 7 and leap >= 0 and next_leap >= 0 and leap + next_leap <= 1 {
     new_years_day(result).floor_mod(7) == weekday
       and leap_days_in(result) == leap
@@ -55,8 +55,10 @@ spec fn like_year(weekday: Int, leap: Int, next_leap: Int) -> Int {
     cases weekday
   }
 
-  // Four years later, a year begins five weekdays later.
-  first = if leap == 1 { 2004 } else if next_leap == 1 { 2003 } else { 2001 }
+  // The fourth sample year is the first leap year among them.
+  first = first_sample_year + if leap == 1 { 3 } else if next_leap == 1 { 2 } else { 0 }
+
+  // Four years later, a year begins five weekdays later, so three such steps move it on by one.
   first + 4 * (3 * (weekday - new_years_day(first))).floor_mod(7)
 }
 

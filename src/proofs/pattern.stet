@@ -1,6 +1,7 @@
 part of pattern
 
-// Leaving out an alias loses no rule.
+// Leaving out an alias loses no rule. Nothing calls this, but it has to stay: the search's claims
+// leave aliases out, so the promise that no rule needs fewer exceptions rests on this too.
 pub proof fn alias_is_a_last_weekday(weekday: Weekday, date: MonthDay, year: Int) {
   require Pattern.on_or_after(weekday, date).is_alias()
   claim Pattern.on_or_after(weekday, date).exact_day(year)
