@@ -44,6 +44,8 @@ Options is cli.Cli {
 }
 
 fn Options.scope(self) -> Scope {
+  claim (result == :law_in_force) == @current
+
   if @current { :law_in_force } else { :all_years }
 }
 
@@ -79,6 +81,13 @@ fn examine_all(regions: [Region], options: Options, today: Day) -> List<Findings
   regions.map(region => examine(region, outer_range(region, options), options.scope(), today))
 }
 
+fn reports_on(examined: [Findings], options: Options) -> List<Text> {
+  claim result.size == examined.size
+  claim every i, found in examined { result[i] == report(found, options.all_ties) }
+
+  examined.map(found => report(found, options.all_ties))
+}
+
 fn output_for(examined: [Findings], options: Options) -> Text {
   claim if options.tz_only and examined.any(found => found.tz is none) {
     fails Failure { exit_code: bad_request, .. }
@@ -93,7 +102,7 @@ fn output_for(examined: [Findings], options: Options) -> Text {
     }
   }
 
-  var output = examined.map(found => report(found, options.all_ties)).join("\n")
+  var output = reports_on(examined, options).join("\n")
   if options.current and examined.size > 1 { output.add("\n{checklist(examined)}") }
   output
 }

@@ -33,10 +33,8 @@ pub fn tz_table(regions: [Findings]) -> Text {
 
 // The output is just a line for each region that has a reason, in order.
 pub spec fn are_warnings_of(output: [u8], regions: [Findings]) -> Bool {
-  output == regions.flat_map(found => if found.reasons().is_empty() {
-    []
-  } else {
-    tz_warning(found).bytes
+  output == regions.flat_map(found => {
+    if found.reasons().is_empty() { [] } else { tz_warning(found).bytes }
   })
 }
 
