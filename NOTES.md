@@ -22,8 +22,6 @@
 ## Other rules
 
 ### Reading a table
-- A table is refused for a repeated region, two changes at one instant, a change outside its years,
-  a fraction of a second, or a change that leaves the offset as it was.
 - Lines end with LF or CR LF. Any other line break within a line is refused, even in a comment,
   where it could hide rows.
 - A change at a leap second, 23:59:60 UTC, is taken to be at the midnight that follows.
@@ -46,7 +44,6 @@
 
 ### What's printed
 - Summer time is the offset that's further ahead, whatever the local law calls it.
-- There's no TZ string for a rule whose switch can cross New Year, by UTC or by local time.
 - The first disagreement is counted from the start of the range, so it may be in the past. "Stays
   right" is counted from midnight UTC today, or from the start of the range if that's later.
 - "A coming year" is any time from the range's end, or from midnight UTC today if that's later,
